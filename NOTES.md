@@ -1,0 +1,21 @@
+# Notes
+
+## Open questions about the spec
+- **How does a block or a profile get started?** An empty block is outside its tolerance, and a new
+  profile has no megawatts yet, but the rules hold after *every* accepted change. So there's no
+  set-up mode. A proposal is a list of edits, which is judged by the map that it ends with, and a
+  block is created in the same proposal that fills it.
+- **What if a crash comes after a change is saved, but before its reply is sent?** No server can
+  rule that out. The change is then kept, whole, though its planner never saw it acknowledged.
+- **What does a refusal name when no tolerance is at fault,** as when a protected feeder is moved?
+  No profile would have broken, so it names the feeder, block or profile that's the cause.
+- **Who may connect?** The spec has no sign-in, so anyone who can reach the port is a planner.
+
+## Rules that must always hold
+1. Every block sheds its target, give or take its tolerance, under every profile.
+2. A protected feeder is never in a block, and stays protected until a planner says otherwise.
+3. No feeder is in two blocks.
+4. A refused proposal changes nothing. If it's refused over a tolerance, it names a block and a
+   profile that really would have broken.
+5. A proposal that keeps the rules is accepted, whole, and changes only what it names.
+6. An acknowledged change survives any crash or restart, and no proposal is ever half applied.
