@@ -1,19 +1,39 @@
 // A shedding plan, and the edits that planners can make to it.
 import bytes { Bytes }
 import ./refusal { Refusal }
-import ./values { Name }
+import ./values { Load, Name }
 
 // Quotas, which bound the server's memory and the time that one proposal takes.
+pub const max_feeders = 20_000
 pub const max_profiles = 300
 
-pub type Plan { pub readonly profiles: List<Name> = [] }
+// `loads` is in the order of the plan's profiles.
+pub data Feeder { loads: List<Load> }
 
-pub type Edit = add_profile(Name)
+pub type Plan {
+  pub readonly profiles: List<Name> = [],
+  pub readonly feeders: Map<Name, Feeder> = Map(),
+}
+  // Every feeder has a load under every profile.
+  claim every _, feeder in @feeders { feeder.loads.size == @profiles.size }
+
+pub type Edit =
+  | add_profile(name: Name, load_by_feeder: Map<Name, Load>)
+  | add_feeder(name: Name, load_by_profile: Map<Name, Load>)
+  | set_load(feeder: Name, profile: Name, load: Load)
 
 pub Plan is Bytes
 pub Edit is Bytes
 
 pub fn Plan.new() -> Plan { Plan {} }
+
+pub fn Plan.feeder(self, name: Name) -> read Feeder fails Refusal {
+  @feeders.get(name) else fail Refusal.unknown(:feeder, name)
+}
+
+fn Plan.profile_index(self, name: Name) -> Size fails Refusal {
+  @profiles.find(name) else fail Refusal.unknown(:profile, name)
+}
 
 // Returns the plan that results from making the edits in order.
 pub fn Plan.after(self, edits: [Edit]) -> Plan fails Refusal {
@@ -24,12 +44,41 @@ pub fn Plan.after(self, edits: [Edit]) -> Plan fails Refusal {
 
 fn Plan.apply(edit self, step: Edit) fails Refusal {
   match step {
-    :add_profile(name) => @add_profile(name)
+    :add_profile(name, load_by_feeder) => @add_profile(name, load_by_feeder)
+    :add_feeder(name, load_by_profile) => @add_feeder(name, load_by_profile)
+    :set_load(feeder, profile, load) => @set_load(feeder, profile, load)
   }
 }
 
-fn Plan.add_profile(edit self, name: Name) fails Refusal {
+// ## Profiles, feeders and their loads
+
+fn Plan.add_profile(edit self, name: Name, load_by_feeder: Map<Name, Load>) fails Refusal {
   if @profiles.has(name) { fail Refusal.exists(:profile, name) }
   if @profiles.size >= max_profiles { fail Refusal.too_many(:profile) }
+  for feeder, _ in load_by_feeder { _ = @feeder(feeder) }
+  for feeder, _ in @feeders {
+    if not load_by_feeder.has(feeder) { fail Refusal.missing_load(feeder, name) }
+  }
+
   @profiles.push(name)
+  for feeder_name, edit feeder in @feeders { feeder.loads.push(load_by_feeder[feeder_name]) }
+}
+
+fn Plan.add_feeder(edit self, name: Name, load_by_profile: Map<Name, Load>) fails Refusal {
+  if @feeders.has(name) { fail Refusal.exists(:feeder, name) }
+  if @feeders.size >= max_feeders { fail Refusal.too_many(:feeder) }
+  for profile, _ in load_by_profile { _ = @profile_index(profile) }
+
+  var loads = List<Load>()
+  for profile in @profiles {
+    loads.push(load_by_profile.get(profile) else fail Refusal.missing_load(name, profile))
+  }
+
+  @feeders[name] = Feeder { loads }
+}
+
+fn Plan.set_load(edit self, name: Name, profile: Name, load: Load) fails Refusal {
+  _ = @feeder(name)
+  index = @profile_index(profile)
+  @feeders[name].loads[index] = load
 }

@@ -2,7 +2,7 @@
 import ./plan { Edit }
 import ./queries { Query }
 import ./registry { Proposal }
-import ./values { Name }
+import ./values { Load, Megawatts, Name }
 
 pub const max_line_size = 4 << 20
 
@@ -16,8 +16,8 @@ pub type BadLine =
 pub fn parse(line: [u8]) -> Request fails BadLine {
   text = line.utf8() else fail BadLine.not_a_command
   match text.words().first() else "" {
-    "LIST" => :ask(parse_query(text) else fail BadLine.bad_query)
-    "PROFILE" => :propose(parse_proposal(text))
+    "LIST" | "SHOW" => :ask(parse_query(text) else fail BadLine.bad_query)
+    "PROFILE" | "FEEDER" | "LOAD" => :propose(parse_proposal(text))
     else => fail BadLine.not_a_command
   }
 }
@@ -25,6 +25,8 @@ pub fn parse(line: [u8]) -> Request fails BadLine {
 fn parse_query(text: Str) -> Query? {
   match text.words().list() {
     ["LIST", "PROFILES"] => :list_profiles
+    ["LIST", "FEEDERS"] => :list_feeders
+    ["SHOW", "FEEDER", name] => :show_feeder(try Name.of(name))
     else => none
   }
 }
@@ -39,8 +41,27 @@ fn parse_proposal(text: Str) -> Proposal fails BadLine {
 }
 
 fn parse_edit(text: Str) -> Edit? {
-  match text.words().list() {
-    ["PROFILE", name] => :add_profile(try Name.of(name))
+  words = text.words().list()
+  match words {
+    ["PROFILE", name, ..] => :add_profile(try Name.of(name), try parse_loads(words[2..]))
+    ["FEEDER", name, ..] => :add_feeder(try Name.of(name), try parse_loads(words[2..]))
+    ["LOAD", feeder, profile, load] =>
+      :set_load(try Name.of(feeder), try Name.of(profile), try parse_load(load))
     else => none
   }
 }
+
+// Reads words such as `winter=12.5`, which must all have different names.
+fn parse_loads(words: [Str]) -> Map<Name, Load>? {
+  var loads = Map<Name, Load>()
+  for word in words {
+    (before, after) = word.cut('=')
+    name = try Name.of(before)
+    if loads.has(name) { return none }
+    loads[name] = try parse_load(try after)
+  }
+
+  loads
+}
+
+fn parse_load(word: Str) -> Load? { Load.of(try Megawatts.read(word)) }

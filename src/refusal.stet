@@ -1,14 +1,20 @@
 // Why a request is refused, and how the planner is told.
 import ./values { Name }
 
-pub type Kind = profile
+pub type Kind = feeder | profile
 
-pub type Refusal = exists(Kind, Name) | too_many(Kind)
+pub type Refusal =
+  | unknown(Kind, Name)
+  | exists(Kind, Name)
+  | too_many(Kind)
+  | missing_load(feeder: Name, profile: Name)
 
 // The words that follow ERR in the reply.
 pub fn Refusal.words(self) -> Text {
   match self {
+    :unknown(kind, name) => "unknown {kind.name} {name}"
     :exists(kind, name) => "exists {kind.name} {name}"
     :too_many(kind) => "too_many {kind.name}"
+    :missing_load(feeder, profile) => "missing_load {feeder} {profile}"
   }
 }

@@ -2,6 +2,15 @@
 
 const max_name_size = 64
 
+pub type Megawatts = Decimal(3)
+
+// What a feeder draws under one profile. It's negative if the feeder exports power, as one with
+// much solar generation does at midday.
+pub type Load = Megawatts where -1_000_000 <= it <= 1_000_000
+
+// As the protocol writes it, such as 12.5.
+pub fn format(power: Megawatts) -> Text { power.text().without_trailing_zeros() }
+
 // The name of a feeder, a block or a profile. It has none of the protocol's punctuation.
 pub type Name = Text where is_name(it)
 

@@ -1,0 +1,30 @@
+// Lets tests speak the protocol to a Registry, with no server around it.
+import ./protocol
+import ./queries
+import ./registry { Registry }
+
+// Runs a well-formed line, and returns its reply without the last newline.
+pub fn run(edit registry: Registry, line: Str) -> Text {
+  match protocol.parse(line) catch _ { panic("the test's line is malformed") } {
+    :ask(query) => queries.reply(registry, query).trim_end()
+    :propose(proposal) => {
+      revision = registry.propose(proposal) catch reason { return "ERR {reason.words()}" }
+      "OK {revision}"
+    }
+  }
+}
+
+// Returns a registry that has accepted the line, so its revision is 1.
+pub fn registry_with(line: Str) -> Registry {
+  var registry = Registry.new()
+  expect run(edit registry, line) == "OK 1"
+  registry
+}
+
+// Returns the reply to a line that must leave the registry as it was.
+pub fn refusal_of(registry: Registry, line: Str) -> Text {
+  var after = copy registry
+  reply = run(edit after, line)
+  expect after == registry
+  reply
+}

@@ -1,0 +1,23 @@
+test "a load is exact to the kilowatt, and is never rounded or clamped" {
+  expect parse_load("0.001") == 0.001 and parse_load("-1000000") == -1_000_000
+  word = each("0.0001", "1000000.001", "-1000000.001", "1e30", "1,5", "NaN", "-", "")
+  expect parse_load(word) is none
+}
+
+test "a malformed edit is reported by its position" {
+  bad = each(
+    "",
+    "FEEDER",
+    "FEEDER a=1",
+    "FEEDER a p",
+    "FEEDER a p=1 p=1",
+    "LOAD a p",
+    "LIST FEEDERS",
+  )
+  expect parse("PROFILE p; {bad}; PROFILE q") fails :bad_edit(2)
+}
+
+test "no line makes the parser panic" (rest: List<u8>) {
+  verb = each("", "SHOW FEEDER ", "FEEDER a ", "LOAD a p ")
+  _ = parse(concat([verb, rest])) catch _ { return }
+}
