@@ -1,26 +1,38 @@
 // A shedding plan, and the edits that planners can make to it.
 import bytes { Bytes }
 import ./refusal { Refusal }
-import ./values { Load, Name }
+import ./values { Amount, Load, Name, Place }
 
 // Quotas, which bound the server's memory and the time that one proposal takes.
+pub const max_blocks = 500
 pub const max_feeders = 20_000
 pub const max_profiles = 300
 
 // `loads` is in the order of the plan's profiles.
-pub data Feeder { loads: List<Load> }
+pub data Feeder { place: Place, loads: List<Load> }
+
+pub fn Feeder.is_in(self, block: Name) -> Bool { @place is :block(name) and name == block }
+
+pub data Block { target: Amount, tolerance: Amount }
 
 pub type Plan {
   pub readonly profiles: List<Name> = [],
   pub readonly feeders: Map<Name, Feeder> = Map(),
+  pub readonly blocks: Map<Name, Block> = Map(),
 }
   // Every feeder has a load under every profile.
   claim every _, feeder in @feeders { feeder.loads.size == @profiles.size }
+  // No feeder is in a block that doesn't exist.
+  claim every _, feeder in @feeders {
+    if feeder.place is :block(name) { @blocks.has(name) }
+  }
 
 pub type Edit =
   | add_profile(name: Name, load_by_feeder: Map<Name, Load>)
   | add_feeder(name: Name, load_by_profile: Map<Name, Load>)
   | set_load(feeder: Name, profile: Name, load: Load)
+  | set_block(name: Name, block: Block)
+  | move(feeder: Name, from: Name?, to: Name?)  // none means no block.
 
 pub Plan is Bytes
 pub Edit is Bytes
@@ -29,6 +41,10 @@ pub fn Plan.new() -> Plan { Plan {} }
 
 pub fn Plan.feeder(self, name: Name) -> read Feeder fails Refusal {
   @feeders.get(name) else fail Refusal.unknown(:feeder, name)
+}
+
+pub fn Plan.block(self, name: Name) -> Block fails Refusal {
+  @blocks.get(name) else fail Refusal.unknown(:block, name)
 }
 
 fn Plan.profile_index(self, name: Name) -> Size fails Refusal {
@@ -47,6 +63,8 @@ fn Plan.apply(edit self, step: Edit) fails Refusal {
     :add_profile(name, load_by_feeder) => @add_profile(name, load_by_feeder)
     :add_feeder(name, load_by_profile) => @add_feeder(name, load_by_profile)
     :set_load(feeder, profile, load) => @set_load(feeder, profile, load)
+    :set_block(name, block) => @set_block(name, block)
+    :move(feeder, from, to) => @relocate(feeder, @place_in(from), @place_in(to))
   }
 }
 
@@ -74,11 +92,34 @@ fn Plan.add_feeder(edit self, name: Name, load_by_profile: Map<Name, Load>) fail
     loads.push(load_by_profile.get(profile) else fail Refusal.missing_load(name, profile))
   }
 
-  @feeders[name] = Feeder { loads }
+  @feeders[name] = Feeder { place: :spare, loads }
 }
 
 fn Plan.set_load(edit self, name: Name, profile: Name, load: Load) fails Refusal {
   _ = @feeder(name)
   index = @profile_index(profile)
   @feeders[name].loads[index] = load
+}
+
+// ## Blocks and their feeders
+
+fn Plan.set_block(edit self, name: Name, block: Block) fails Refusal {
+  if @blocks.size >= max_blocks and not @blocks.has(name) { fail Refusal.too_many(:block) }
+  @blocks[name] = block
+}
+
+fn Plan.place_in(self, block: Name?) -> Place fails Refusal {
+  name = block else return :spare
+  _ = @block(name)
+  :block(name)
+}
+
+// An edit says where the feeder is now, so a planner with an old view of the map can't undo
+// another planner's move without knowing it.
+fn Plan.relocate(edit self, name: Name, from: Place, to: Place) fails Refusal {
+  require if to is :block(block) { @blocks.has(block) }
+
+  actual = @feeder(name).place
+  if actual != from { fail Refusal.misplaced(name, actual) }
+  @feeders[name].place = to
 }

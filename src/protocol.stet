@@ -1,10 +1,13 @@
 // Turns a planner's line into a request. README.md describes the protocol.
-import ./plan { Edit }
+import ./plan { Block, Edit }
 import ./queries { Query }
 import ./registry { Proposal }
-import ./values { Load, Megawatts, Name }
+import ./values { Amount, Load, Megawatts, Name }
 
 pub const max_line_size = 4 << 20
+
+// Stands for no block in a MOVE. It isn't a Name.
+const no_block = "-"
 
 pub type Request = propose(Proposal) | ask(Query)
 
@@ -17,7 +20,7 @@ pub fn parse(line: [u8]) -> Request fails BadLine {
   text = line.utf8() else fail BadLine.not_a_command
   match text.words().first() else "" {
     "LIST" | "SHOW" => :ask(parse_query(text) else fail BadLine.bad_query)
-    "PROFILE" | "FEEDER" | "LOAD" => :propose(parse_proposal(text))
+    "PROFILE" | "FEEDER" | "LOAD" | "BLOCK" | "MOVE" => :propose(parse_proposal(text))
     else => fail BadLine.not_a_command
   }
 }
@@ -26,6 +29,8 @@ fn parse_query(text: Str) -> Query? {
   match text.words().list() {
     ["LIST", "PROFILES"] => :list_profiles
     ["LIST", "FEEDERS"] => :list_feeders
+    ["LIST", "BLOCKS"] => :list_blocks
+    ["SHOW", "BLOCK", name] => :show_block(try Name.of(name))
     ["SHOW", "FEEDER", name] => :show_feeder(try Name.of(name))
     else => none
   }
@@ -47,6 +52,14 @@ fn parse_edit(text: Str) -> Edit? {
     ["FEEDER", name, ..] => :add_feeder(try Name.of(name), try parse_loads(words[2..]))
     ["LOAD", feeder, profile, load] =>
       :set_load(try Name.of(feeder), try Name.of(profile), try parse_load(load))
+    ["BLOCK", name, target, tolerance] => :set_block(try Name.of(name), Block {
+      target: try parse_amount(target),
+      tolerance: try parse_amount(tolerance),
+    })
+    ["MOVE", feeder, from, to] => {
+      if not [from, to].all(word => word == no_block or Name.of(word) is not none) { return none }
+      :move(try Name.of(feeder), Name.of(from), Name.of(to))
+    }
     else => none
   }
 }
@@ -65,3 +78,5 @@ fn parse_loads(words: [Str]) -> Map<Name, Load>? {
 }
 
 fn parse_load(word: Str) -> Load? { Load.of(try Megawatts.read(word)) }
+
+fn parse_amount(word: Str) -> Amount? { Amount.of(try Megawatts.read(word)) }

@@ -12,6 +12,12 @@ test "a malformed edit is reported by its position" {
     "FEEDER a p",
     "FEEDER a p=1 p=1",
     "LOAD a p",
+    "BLOCK a -1 0",
+    "BLOCK a 1 -1",
+    "MOVE f a",
+    "MOVE f a ?",
+    "MOVE f -- a",
+    "MOVE - a b",
     "LIST FEEDERS",
   )
   expect parse("PROFILE p; {bad}; PROFILE q") fails :bad_edit(2)

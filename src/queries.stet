@@ -1,10 +1,11 @@
 // The questions that planners can ask, and their replies.
-import ./plan { Plan }
+import ./plan { Block, Plan }
 import ./refusal { Refusal }
 import ./registry { Registry }
+import ./shedding
 import ./values { Name, format }
 
-pub type Query = list_profiles | list_feeders | show_feeder(Name)
+pub type Query = list_profiles | list_feeders | list_blocks | show_feeder(Name) | show_block(Name)
 
 // Returns the whole reply. Unless it's refused, that's `OK revision count` and that many lines.
 pub fn reply(registry: Registry, query: Query) -> Text {
@@ -17,15 +18,35 @@ pub fn reply(registry: Registry, query: Query) -> Text {
 fn answer(plan: Plan, query: Query) -> List<Text> fails Refusal {
   match query {
     :list_profiles => plan.profiles.map(name => "{name}")
-    :list_feeders => plan.feeders.keys().sorted().map(name => "{name}")
+    :list_feeders => plan.feeders.map((name, feeder) => "{name} {feeder.place.words()}").sorted()
+    :list_blocks => plan.blocks.map((name, block) => "{name} {describe_target(block)}").sorted()
     :show_feeder(name) => describe_feeder(plan, name)
+    :show_block(name) => describe_block(plan, name)
   }
 }
 
 fn describe_feeder(plan: Plan, name: Name) -> List<Text> fails Refusal {
   feeder = plan.feeder(name)
-  var lines = List<Text>()
+  var lines: List<Text> = [feeder.place.words()]
   for index, profile in plan.profiles { lines.push("load {profile} {format(feeder.loads[index])}") }
 
   lines
+}
+
+fn describe_block(plan: Plan, name: Name) -> List<Text> fails Refusal {
+  var lines: List<Text> = [describe_target(plan.block(name))]
+  for index, total in shedding.totals(plan, name) {
+    lines.push("sheds {plan.profiles[index]} {format(total)}")
+  }
+
+  var members = List<Text>()
+  for feeder_name, feeder in plan.feeders {
+    if feeder.is_in(name) { members.push("feeder {feeder_name}") }
+  }
+
+  lines + members.sorted()
+}
+
+fn describe_target(block: Block) -> Text {
+  "target {format(block.target)} tolerance {format(block.tolerance)}"
 }

@@ -8,6 +8,9 @@ pub type Megawatts = Decimal(3)
 // much solar generation does at midday.
 pub type Load = Megawatts where -1_000_000 <= it <= 1_000_000
 
+// A block's target or tolerance.
+pub type Amount = Megawatts where 0 <= it <= 1_000_000
+
 // As the protocol writes it, such as 12.5.
 pub fn format(power: Megawatts) -> Text { power.text().without_trailing_zeros() }
 
@@ -22,6 +25,16 @@ fn is_name(text: Str) -> Bool {
 }
 
 fn is_letter_or_digit(byte: u8) -> Bool { byte.is_letter() or byte.is_digit() }
+
+// Where a feeder is. It has just one Place, so it can't be in two blocks.
+pub type Place = spare | block(Name)
+
+pub fn Place.words(self) -> Text {
+  match self {
+    :spare => "spare"
+    :block(name) => "block {name}"
+  }
+}
 
 expect is_name("a") and is_name("7") and is_name("North/11kV-3_b.2")
 expect is_name("x".repeat(64)) and not is_name("x".repeat(65))
