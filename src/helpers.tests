@@ -28,3 +28,10 @@ pub fn refusal_of(registry: Registry, line: Str) -> Text {
   expect after == registry
   reply
 }
+
+// Two blocks that each shed 20 MW, give or take 2, and two spare feeders.
+pub const grid = "PROFILE winter; PROFILE summer; BLOCK a 20 2; BLOCK b 20 2;"
+  + "FEEDER mill winter=12 summer=10; FEEDER town winter=8 summer=10;"
+  + "FEEDER port winter=11 summer=11; FEEDER mall winter=9 summer=9;"
+  + "FEEDER farm winter=2 summer=-2; FEEDER pump winter=1 summer=2.001;"
+  + "MOVE mill - a; MOVE town - a; MOVE port - b; MOVE mall - b"

@@ -1,9 +1,13 @@
 // Why a request is refused, and how the planner is told.
-import ./values { Name, Place }
+import ./values { Megawatts, Name, Place, format }
 
 pub type Kind = block | feeder | profile
 
+// Under this profile, this block would shed `total`, which isn't between `low` and `high`.
+pub data Breach { block: Name, profile: Name, total: Megawatts, low: Megawatts, high: Megawatts }
+
 pub type Refusal =
+  | out_of_tolerance(Breach)
   | unknown(Kind, Name)
   | exists(Kind, Name)
   | too_many(Kind)
@@ -13,6 +17,8 @@ pub type Refusal =
 // The words that follow ERR in the reply.
 pub fn Refusal.words(self) -> Text {
   match self {
+    :out_of_tolerance(Breach { block, profile, total, low, high }) =>
+      "out_of_tolerance {block} {profile} {format(total)} {format(low)} {format(high)}"
     :unknown(kind, name) => "unknown {kind.name} {name}"
     :exists(kind, name) => "exists {kind.name} {name}"
     :too_many(kind) => "too_many {kind.name}"

@@ -1,5 +1,6 @@
-// What each block sheds.
+// What each block sheds, and whether that's close enough to its target.
 import ./plan { Plan }
+import ./refusal { Breach }
 import ./values { Megawatts, Name }
 
 // Returns what the block sheds under each profile, in the order of the plan's profiles.
@@ -11,4 +12,19 @@ pub fn totals(plan: Plan, block: Name) -> List<Megawatts> {
   }
 
   sums
+}
+
+// Returns a block and profile that are out of tolerance, or none if there aren't any.
+pub fn find_breach(plan: Plan) -> Breach? {
+  for name, block in plan.blocks {
+    low = block.target - block.tolerance
+    high = block.target + block.tolerance
+    for index, total in totals(plan, name) {
+      if total < low or total > high {
+        return Breach { block: name, profile: plan.profiles[index], total, low, high }
+      }
+    }
+  }
+
+  none
 }
