@@ -33,6 +33,8 @@ pub type Edit =
   | set_load(feeder: Name, profile: Name, load: Load)
   | set_block(name: Name, block: Block)
   | move(feeder: Name, from: Name?, to: Name?)  // none means no block.
+  | protect(feeder: Name)
+  | unprotect(feeder: Name)
 
 pub Plan is Bytes
 pub Edit is Bytes
@@ -65,6 +67,8 @@ fn Plan.apply(edit self, step: Edit) fails Refusal {
     :set_load(feeder, profile, load) => @set_load(feeder, profile, load)
     :set_block(name, block) => @set_block(name, block)
     :move(feeder, from, to) => @relocate(feeder, @place_in(from), @place_in(to))
+    :protect(feeder) => @relocate(feeder, :spare, :protected)
+    :unprotect(feeder) => @relocate(feeder, :protected, :spare)
   }
 }
 

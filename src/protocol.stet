@@ -20,7 +20,8 @@ pub fn parse(line: [u8]) -> Request fails BadLine {
   text = line.utf8() else fail BadLine.not_a_command
   match text.words().first() else "" {
     "LIST" | "SHOW" => :ask(parse_query(text) else fail BadLine.bad_query)
-    "PROFILE" | "FEEDER" | "LOAD" | "BLOCK" | "MOVE" => :propose(parse_proposal(text))
+    "PROFILE" | "FEEDER" | "LOAD" | "BLOCK" | "MOVE" | "PROTECT" | "UNPROTECT" =>
+      :propose(parse_proposal(text))
     else => fail BadLine.not_a_command
   }
 }
@@ -60,6 +61,8 @@ fn parse_edit(text: Str) -> Edit? {
       if not [from, to].all(word => word == no_block or Name.of(word) is not none) { return none }
       :move(try Name.of(feeder), Name.of(from), Name.of(to))
     }
+    ["PROTECT", feeder] => :protect(try Name.of(feeder))
+    ["UNPROTECT", feeder] => :unprotect(try Name.of(feeder))
     else => none
   }
 }

@@ -35,3 +35,22 @@ test "a block that was made before any profile has to fit the first one" {
   expect refusal_of(registry, "PROFILE winter mill=20") == "ERR out_of_tolerance a winter 0 18 22"
   expect run(edit registry, "PROFILE winter mill=20; MOVE mill - a") == "OK 2"
 }
+
+test "a protected feeder can't be moved until it's unprotected" {
+  var registry = registry_with("{grid}; PROTECT farm")
+  expect refusal_of(registry, "MOVE farm - a") == "ERR misplaced farm protected"
+  expect refusal_of(registry, "MOVE farm - -; MOVE farm - a") == "ERR misplaced farm protected"
+  expect refusal_of(registry, "PROTECT pump; MOVE pump - a") == "ERR misplaced pump protected"
+  expect refusal_of(registry, "UNPROTECT mill") == "ERR misplaced mill block a"
+  expect run(edit registry, "UNPROTECT farm; MOVE farm - a") == "OK 2"
+}
+
+test "to protect a feeder that's in a block, a proposal has to take it out and make up for it" {
+  var registry = registry_with(grid)
+  expect refusal_of(registry, "PROTECT town") == "ERR misplaced town block a"
+  expect refusal_of(registry, "MOVE town a -; PROTECT town")
+    == "ERR out_of_tolerance a winter 12 18 22"
+  expect run(edit registry, "MOVE town a -; PROTECT town; BLOCK a 11 1") == "OK 2"
+  expect run(edit registry, "SHOW FEEDER town")
+    == "OK 2 3\nprotected\nload winter 8\nload summer 10"
+}

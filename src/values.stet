@@ -26,12 +26,14 @@ fn is_name(text: Str) -> Bool {
 
 fn is_letter_or_digit(byte: u8) -> Bool { byte.is_letter() or byte.is_digit() }
 
-// Where a feeder is. It has just one Place, so it can't be in two blocks.
-pub type Place = spare | block(Name)
+// Where a feeder is. It has just one Place, so it can't be in two blocks, or be protected and in
+// a block.
+pub type Place = spare | protected | block(Name)
 
 pub fn Place.words(self) -> Text {
   match self {
     :spare => "spare"
+    :protected => "protected"
     :block(name) => "block {name}"
   }
 }
