@@ -35,6 +35,9 @@ pub type Edit =
   | move(feeder: Name, from: Name?, to: Name?)  // none means no block.
   | protect(feeder: Name)
   | unprotect(feeder: Name)
+  | remove_profile(Name)
+  | remove_feeder(Name)
+  | remove_block(Name)
 
 pub Plan is Bytes
 pub Edit is Bytes
@@ -69,6 +72,9 @@ fn Plan.apply(edit self, step: Edit) fails Refusal {
     :move(feeder, from, to) => @relocate(feeder, @place_in(from), @place_in(to))
     :protect(feeder) => @relocate(feeder, :spare, :protected)
     :unprotect(feeder) => @relocate(feeder, :protected, :spare)
+    :remove_profile(name) => @remove_profile(name)
+    :remove_feeder(name) => @remove_feeder(name)
+    :remove_block(name) => @remove_block(name)
   }
 }
 
@@ -123,7 +129,31 @@ fn Plan.place_in(self, block: Name?) -> Place fails Refusal {
 fn Plan.relocate(edit self, name: Name, from: Place, to: Place) fails Refusal {
   require if to is :block(block) { @blocks.has(block) }
 
-  actual = @feeder(name).place
-  if actual != from { fail Refusal.misplaced(name, actual) }
+  @check_place(name, from)
   @feeders[name].place = to
+}
+
+fn Plan.check_place(self, name: Name, expected: Place) fails Refusal {
+  actual = @feeder(name).place
+  if actual != expected { fail Refusal.misplaced(name, actual) }
+}
+
+// ## Removals
+
+fn Plan.remove_profile(edit self, name: Name) fails Refusal {
+  index = @profile_index(name)
+  _ = @profiles.remove(index)
+  for _, edit feeder in @feeders { _ = feeder.loads.remove(index) }
+}
+
+// Only a spare feeder can go, so a removal doesn't change a block or end a protection.
+fn Plan.remove_feeder(edit self, name: Name) fails Refusal {
+  @check_place(name, :spare)
+  _ = @feeders.swap_remove(name)
+}
+
+fn Plan.remove_block(edit self, name: Name) fails Refusal {
+  _ = @block(name)
+  if @feeders.any((_, feeder) => feeder.is_in(name)) { fail Refusal.not_empty(name) }
+  _ = @blocks.swap_remove(name)
 }

@@ -58,6 +58,23 @@ test "a move is refused if its planner is wrong about the map" {
   }
 }
 
+test "removing a profile keeps each other load with its own profile" {
+  var registry = registry_with("PROFILE p; PROFILE q; PROFILE r; FEEDER mill p=1 q=2 r=3")
+  expect run(edit registry, "REMOVE PROFILE p") == "OK 2"
+  expect run(edit registry, "SHOW FEEDER mill") == "OK 2 3\nspare\nload q 2\nload r 3"
+}
+
+test "only a spare feeder or an empty block can be removed" {
+  var registry = registry_with("{two_feeders}; BLOCK a 12 1; MOVE mill - a; PROTECT farm")
+  expect refusal_of(registry, "REMOVE FEEDER mill") == "ERR misplaced mill block a"
+  expect refusal_of(registry, "REMOVE FEEDER farm") == "ERR misplaced farm protected"
+  expect refusal_of(registry, "REMOVE BLOCK a") == "ERR not_empty a"
+
+  expect run(edit registry, "MOVE mill a -; REMOVE BLOCK a; REMOVE FEEDER mill") == "OK 2"
+  expect run(edit registry, "LIST BLOCKS") == "OK 2 0"
+  expect run(edit registry, "LIST FEEDERS") == "OK 2 1\nfarm protected"
+}
+
 test "the quota of blocks can be reached but not passed, and doesn't stop a change of target" {
   var registry = registry_with(List.filled_by(500, i => "BLOCK b{i} 0 0").join(";"))
   expect refusal_of(registry, "BLOCK extra 0 0") == "ERR too_many block"

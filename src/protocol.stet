@@ -6,6 +6,9 @@ import ./values { Amount, Load, Megawatts, Name }
 
 pub const max_line_size = 4 << 20
 
+// Some edits look at every feeder, so this bounds how long one proposal can hold up the others.
+const max_edits = 50_000
+
 // Stands for no block in a MOVE. It isn't a Name.
 const no_block = "-"
 
@@ -14,13 +17,14 @@ pub type Request = propose(Proposal) | ask(Query)
 pub type BadLine =
   | not_a_command
   | bad_edit(position: Int)  // The first edit on a line is at position 1.
+  | too_many_edits
   | bad_query
 
 pub fn parse(line: [u8]) -> Request fails BadLine {
   text = line.utf8() else fail BadLine.not_a_command
   match text.words().first() else "" {
     "LIST" | "SHOW" => :ask(parse_query(text) else fail BadLine.bad_query)
-    "PROFILE" | "FEEDER" | "LOAD" | "BLOCK" | "MOVE" | "PROTECT" | "UNPROTECT" =>
+    "PROFILE" | "FEEDER" | "LOAD" | "BLOCK" | "MOVE" | "PROTECT" | "UNPROTECT" | "REMOVE" =>
       :propose(parse_proposal(text))
     else => fail BadLine.not_a_command
   }
@@ -40,6 +44,7 @@ fn parse_query(text: Str) -> Query? {
 fn parse_proposal(text: Str) -> Proposal fails BadLine {
   var edits = List<Edit>()
   for part in text.split(';') {
+    if edits.size >= max_edits { fail BadLine.too_many_edits }
     edits.push(parse_edit(part) else fail BadLine.bad_edit(edits.size + 1))
   }
 
@@ -63,6 +68,9 @@ fn parse_edit(text: Str) -> Edit? {
     }
     ["PROTECT", feeder] => :protect(try Name.of(feeder))
     ["UNPROTECT", feeder] => :unprotect(try Name.of(feeder))
+    ["REMOVE", "PROFILE", name] => :remove_profile(try Name.of(name))
+    ["REMOVE", "FEEDER", name] => :remove_feeder(try Name.of(name))
+    ["REMOVE", "BLOCK", name] => :remove_block(try Name.of(name))
     else => none
   }
 }

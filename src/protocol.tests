@@ -27,3 +27,9 @@ test "no line makes the parser panic" (rest: List<u8>) {
   verb = each("", "SHOW FEEDER ", "FEEDER a ", "LOAD a p ")
   _ = parse(concat([verb, rest])) catch _ { return }
 }
+
+test "the quota of edits can be reached but not passed" {
+  line = "PROTECT a" + ";PROTECT a".repeat(49_999)
+  expect parse(line) is :propose(proposal) and proposal.edits.size == 50_000
+  expect parse("{line};PROTECT a") fails :too_many_edits
+}

@@ -13,6 +13,7 @@ pub type Refusal =
   | too_many(Kind)
   | missing_load(feeder: Name, profile: Name)
   | misplaced(feeder: Name, actual: Place)  // The feeder isn't where the edit needs it to be.
+  | not_empty(block: Name)
 
 // The words that follow ERR in the reply.
 pub fn Refusal.words(self) -> Text {
@@ -24,5 +25,6 @@ pub fn Refusal.words(self) -> Text {
     :too_many(kind) => "too_many {kind.name}"
     :missing_load(feeder, profile) => "missing_load {feeder} {profile}"
     :misplaced(feeder, actual) => "misplaced {feeder} {actual.words()}"
+    :not_empty(block) => "not_empty {block}"
   }
 }

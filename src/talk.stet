@@ -35,6 +35,7 @@ pub fn handle_connection(edit connection: listener.Connection) {
         // The client may be speaking another protocol, so its later lines mustn't be run.
         BadLine(:not_a_command) => return connection.send("ERR not_a_command\n")
         BadLine(:bad_edit(position)) => "ERR bad_edit {position}\n"
+        BadLine(:too_many_edits) => "ERR too_many edit\n"
         BadLine(:bad_query) => "ERR bad_query\n"
         Refusal(reason) => "ERR {reason.words()}\n"
         error.Error(failure) => {
