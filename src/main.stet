@@ -1,6 +1,8 @@
 // registry --listen HOST:PORT --data FOLDER
 //
 // Holds the authoritative map of feeders to load-shedding blocks. README.md has the protocol.
+must only panic explicitly
+
 import cli
 import net
 import system

@@ -20,6 +20,7 @@ pub type Plan {
   pub readonly feeders: Map<Name, Feeder> = Map(),
   pub readonly blocks: Map<Name, Block> = Map(),
 }
+  claim @feeders.size <= max_feeders
   // Every feeder has a load under every profile.
   claim every _, feeder in @feeders { feeder.loads.size == @profiles.size }
   // No feeder is in a block that doesn't exist.

@@ -2,12 +2,15 @@
 import bytes { Bytes }
 import ./plan { Edit, Plan }
 import ./refusal { Refusal }
-import ./shedding
+import ./shedding { has_breach, is_within_tolerance }
 
 // The number of proposals that have been accepted.
 pub type Revision = Int
 
 pub type Registry { pub readonly plan: Plan, pub readonly revision: Revision }
+  // Every block is within tolerance. This is also tested when a snapshot is loaded, so it calls the
+  // fast check, which is proved to agree with `is_within_tolerance`.
+  claim shedding.find_breach(@plan) is none
 
 // Edits that are accepted or refused together.
 pub data Proposal { edits: List<Edit> }
@@ -20,6 +23,23 @@ pub fn Registry.new() -> Registry { Registry { plan: Plan.new(), revision: 0 } }
 // Makes all of the proposal's edits or none, and returns the new revision. Only the plan that they
 // end with has to be within tolerance, so that feeders can be swapped.
 pub fn Registry.propose(edit self, proposal: Proposal) -> Revision fails Refusal {
+  claim if succeeds { is_within_tolerance(@plan) }
+  claim if fails { identical(self, old self) }
+
+  // A proposal whose edits can all be made is accepted exactly when its plan is within tolerance.
+  claim if (old @plan).after(proposal.edits) returns wanted {
+    if is_within_tolerance(wanted) {
+      succeeds
+        and identical(@plan, wanted)
+        and result == @revision
+        and @revision == old @revision + 1
+    } else {
+      fails :out_of_tolerance(breach) and has_breach(wanted, breach)
+    }
+  } else {
+    fails
+  }
+
   draft = @plan.after(proposal.edits)
   if shedding.find_breach(draft) is some(breach) { fail Refusal.out_of_tolerance(breach) }
 
