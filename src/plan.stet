@@ -59,12 +59,41 @@ fn Plan.profile_index(self, name: Name) -> Size fails Refusal {
 
 // Returns the plan that results from making the edits in order.
 pub fn Plan.after(self, edits: [Edit]) -> Plan fails Refusal {
+  // **Protection.** Whatever else the edits say, a protected feeder stays registered, protected and
+  // so out of every block, unless one of them unprotects that very feeder.
+  claim if succeeds {
+    every name, feeder in @feeders {
+      if feeder.place is :protected and not edits.any(step => unprotects(step, name)) {
+        result.place_of(name) == :protected
+      }
+    }
+  }
+
+  // No feeder changes its place as a side effect of an edit to something else.
+  claim if succeeds {
+    every name, feeder in @feeders {
+      if not edits.any(step => may_relocate(step, name)) { result.place_of(name) == feeder.place }
+    }
+  }
+
   var draft = copy self
   for step in edits { draft.apply(step) }
   draft
 }
 
 fn Plan.apply(edit self, step: Edit) fails Refusal {
+  claim every name, feeder in old @feeders {
+    if not may_relocate(step, name) or (feeder.place is :protected and not unprotects(step, name)) {
+      @place_of(name) == feeder.place
+    }
+  }
+
+  // A feeder ends up where it was sent.
+  claim if succeeds and step is :protect(name) { @place_of(name) == :protected }
+  claim if succeeds and step is :move(name, _, to) {
+    if to is some(block) { @place_of(name) == :block(block) } else { @place_of(name) == :spare }
+  }
+
   match step {
     :add_profile(name, load_by_feeder) => @add_profile(name, load_by_feeder)
     :add_feeder(name, load_by_profile) => @add_feeder(name, load_by_profile)
@@ -157,4 +186,17 @@ fn Plan.remove_block(edit self, name: Name) fails Refusal {
   _ = @block(name)
   if @feeders.any((_, feeder) => feeder.is_in(name)) { fail Refusal.not_empty(name) }
   _ = @blocks.swap_remove(name)
+}
+
+// ## Terms for the claims
+
+spec fn Plan.place_of(self, name: Name) -> Place? { @feeders.get(name)?.place }
+
+spec fn unprotects(step: Edit, feeder: Name) -> Bool { step is :unprotect(name) and name == feeder }
+
+spec fn may_relocate(step: Edit, feeder: Name) -> Bool {
+  match step {
+    :move(name, _, _) | :protect(name) | :unprotect(name) | :remove_feeder(name) => name == feeder
+    else => false
+  }
 }
