@@ -1,4 +1,5 @@
 import ./helpers { grid, refusal_of, registry_with, run }
+import ./model { BlockName, FeederName, Model, Step, opening }
 
 test "a swap is accepted although each half of it would be refused" {
   var registry = registry_with(grid)
@@ -53,4 +54,54 @@ test "to protect a feeder that's in a block, a proposal has to take it out and m
   expect run(edit registry, "MOVE town a -; PROTECT town; BLOCK a 11 1") == "OK 2"
   expect run(edit registry, "SHOW FEEDER town")
     == "OK 2 3\nprotected\nload winter 8\nload summer 10"
+}
+
+// Makes one proposal to both, and expects the same verdict and then the same answers.
+fn propose_to_both(edit registry: Registry, edit plain: Model, steps: [Step]) {
+  (line, outcome) = plain.attempt(steps)
+  var revision = registry.revision
+  reply = run(edit registry, line)
+  match outcome {
+    none => expect reply.starts_with("ERR ") and not reply.contains("out_of_tolerance")
+    some(next) if not next.breaches().is_empty() => expect next.breaches().has(reply)
+    some(next) => {
+      revision += 1
+      expect reply == "OK {revision}"
+      plain = next
+    }
+  }
+
+  for (question, lines) in plain.answers() {
+    expect run(edit registry, question)
+      == "OK {revision} {lines.size}\n{lines.join("\n")}".trim_end()
+  }
+}
+
+test "the registry agrees with a plain model" (proposals: List<(Step, Step?, Step?)>) {
+  var registry = Registry.new(), plain = Model {}
+  propose_to_both(edit registry, edit plain, opening)
+  expect registry.revision == 1
+
+  for (first, second, third) in proposals {
+    steps = [some(first), second, third].filter_map(step => step)
+    propose_to_both(edit registry, edit plain, steps)
+  }
+}
+
+test "every pair of moves gets the model's verdict" {
+  var registry = Registry.new(), plain = Model {}
+  propose_to_both(edit registry, edit plain, opening)
+
+  places: List<BlockName?> = [none, :a, :b]
+  var moves = List<Step>()
+  for feeder in FeederName.all {
+    for from in places { moves.append(places.map(to => Step.move(feeder, from, to))) }
+  }
+
+  for first in moves {
+    for second in moves {
+      var real = copy registry, modeled = copy plain
+      propose_to_both(edit real, edit modeled, [first, second])
+    }
+  }
 }
