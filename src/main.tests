@@ -1,5 +1,9 @@
 // These tests run the real main on a simulated network, disk and clock.
-import server/scenarios { checkpoint, close, power_loss, send_sigterm, start, write_bytes }
+import tasks
+import server/scenarios {
+  checkpoint, close, kill, power_loss, send_sigterm, set_disk_fault, start, wait, write_bytes,
+}
+import ./helpers { grid, registry_with, run }
 
 with scenarios
 
@@ -56,5 +60,106 @@ test "a shutdown doesn't wait for an idle planner" {
     expect since.exit_codes() == [0]
     elapsed_ms = checkpoint().at - since.at
     expect elapsed_ms < 1000
+  })
+}
+
+// ## Crashes and bad disks
+
+const questions: List<Text> = ["LIST FEEDERS", "SHOW BLOCK a", "SHOW BLOCK b", "SHOW FEEDER farm"]
+const swap = "MOVE mill a b; MOVE port b a; PROTECT farm; LOAD farm winter 3"
+const swap_back = "MOVE mill b a; MOVE port a b"
+
+fn served_map(connection: Str) -> List<Text> { questions.map(line => send(connection, line)) }
+
+// What `served_map` should give once the grid and then these proposals have been accepted.
+fn map_after(proposals: [Str]) -> List<Text> {
+  var registry = registry_with(grid)
+  for line in proposals { expect run(edit registry, line).starts_with("OK") }
+  questions.map(line => run(edit registry, line))
+}
+
+type Ending = killed | lost_power | shut_down
+
+fn restart(ending: Ending) {
+  match ending {
+    :killed => kill()
+    :lost_power => power_loss()
+    :shut_down => send_sigterm()  // This one saves a snapshot.
+  }
+
+  start([])
+}
+
+test "however the server ends, it comes back with the last acknowledged map" {
+  with_server(() => {
+    expect send("first", grid) == "OK 1"
+    expect send("first", swap) == "OK 2"
+    expect send("first", "MOVE town a b") == "ERR out_of_tolerance a winter 11 18 22"
+    restart(each(Ending.all))
+    expect served_map("second") == map_after([swap])
+
+    expect send("second", "MOVE farm - a") == "ERR misplaced farm protected"
+    expect send("second", swap_back) == "OK 3"
+    restart(each(Ending.all))
+    expect served_map("third") == map_after([swap, swap_back])
+  })
+}
+
+// This runs many times, with a crash, a power failure, a full disk or a failed sync at each write.
+test "whatever fails, a proposal is kept whole or not at all, and its reply is true" {
+  with_server(() => {
+    expect send("writer", grid) == "OK 1"
+    reply = simulate(() => send("writer", swap))
+
+    seen = served_map("reader")
+    match reply {
+      "OK 2" => expect seen == map_after([swap])
+      "ERR unavailable" => expect seen == map_after([])
+      "ERR outcome_unknown" | "" => expect seen == map_after([swap]) or seen == map_after([])
+      else => panic("unexpected reply: {reply}")
+    }
+
+    // A later change is safe too, and so is all that came before it.
+    expect send("reader", "FEEDER extra winter=1 summer=1").starts_with("OK")
+    latest = served_map("reader")
+    restart(:lost_power)
+    expect served_map("last") == latest
+  })
+}
+
+test "whatever fails while a snapshot is saved or loaded, nothing is lost" {
+  with_server(() => {
+    expect send("writer", grid) == "OK 1"
+    expect send("writer", swap) == "OK 2"
+    simulate(() => restart(:shut_down))
+    expect served_map("reader") == map_after([swap])
+  })
+}
+
+test "on a full disk a proposal has no effect, and questions are still answered" {
+  with_server(() => {
+    expect send("writer", grid) == "OK 1"
+    set_disk_fault(:full)
+    expect send("writer", swap) == "ERR unavailable"
+    expect served_map("reader") == map_after([])
+
+    set_disk_fault(:ok)
+    wait(10s)
+    expect send("writer", swap) == "OK 2"
+  })
+}
+
+test "a shutdown waits for a proposal that's being saved" {
+  with_server(() => {
+    expect send("writer", grid) == "OK 1"
+    set_disk_fault(:slow(1s))
+    (reply, _) = tasks.all(
+      () => send("writer", swap),
+      () => {
+        wait(100ms)
+        send_sigterm()
+      },
+    )
+    expect reply == "OK 2"
   })
 }
