@@ -15,6 +15,9 @@ pub shared port Engine = state_machine.Machine<Registry, Proposal, Query, Revisi
 // Parsing a line takes up to this many bytes of memory for each byte in it.
 const parsing_overhead = 48
 
+// Building the longest answer, which lists every feeder, takes up to this much memory.
+const answer_memory = 12 << 20
+
 pub const options: listener.Options = listener.Options {
   idle_timeout: 1h,  // Planners think between requests.
   request_read_timeout: 5m,
@@ -29,7 +32,7 @@ pub fn handle_connection(edit connection: listener.Connection) {
     line = connection.read_line(max_line_size)
     if line.trim().is_empty() { continue }
 
-    connection.reserve_memory(parsing_overhead * line.size)
+    connection.reserve_memory(parsing_overhead * line.size + answer_memory)
     reply = respond(line) catch e {
       match e {
         // The client may be speaking another protocol, so its later lines mustn't be run.
