@@ -1,0 +1,120 @@
+#!/usr/bin/env python3
+# Runs the built server on real sockets and a real disk: many planners and a kill, and then the
+# largest registry that the quotas allow. The test runner sets PROGRAM and PORT.
+import os
+import socket
+import subprocess
+import time
+from concurrent.futures import ThreadPoolExecutor
+from contextlib import contextmanager
+
+PROGRAM, PORT = os.environ["PROGRAM"], int(os.environ["PORT"])
+MAX_LINE = 4 << 20
+
+
+@contextmanager
+def server(folder):
+    command = [PROGRAM, "--listen", f"127.0.0.1:{PORT}", "--data", folder]
+    process = subprocess.Popen(command, stdout=subprocess.PIPE)
+    try:
+        assert process.stdout.readline().startswith(b"listening"), "the server didn't start"
+        yield process
+    finally:
+        process.kill()
+        process.wait()
+
+
+class Planner:
+    def __init__(self):
+        self.socket = socket.create_connection(("127.0.0.1", PORT), timeout=120)
+        self.replies = self.socket.makefile("r")
+
+    def send(self, line):
+        self.socket.sendall(f"{line}\n".encode())
+        return self.replies.readline().rstrip("\n")
+
+    def accept(self, line):
+        reply = self.send(line)
+        assert reply.startswith("OK "), f"{line[:60]} gave {reply!r}"
+        return int(reply.split()[1])
+
+    def ask(self, line):
+        status, _revision, count = self.send(line).split()
+        assert status == "OK"
+        return [self.replies.readline().rstrip("\n") for _ in range(int(count))]
+
+
+@contextmanager
+def timed(what):
+    start = time.monotonic()
+    yield
+    print(f"{what}: {time.monotonic() - start:.3f} s", flush=True)
+
+
+def many_planners():
+    """100 planners each offer 1 MW to a block that has room for 10."""
+    with server("busy"):
+        feeders = [f"FEEDER f{i} peak=1" for i in range(100)]
+        Planner().accept(";".join(["PROFILE peak", "BLOCK a 5 5"] + feeders))
+        with ThreadPoolExecutor(100) as pool:
+            replies = list(pool.map(lambda i: Planner().send(f"MOVE f{i} - a"), range(100)))
+        winners = sorted(f"feeder f{i}" for i, reply in enumerate(replies) if reply.startswith("OK"))
+        assert len(winners) == 10 and replies.count("ERR out_of_tolerance a peak 11 0 10") == 90
+
+        second = [PROGRAM, "--listen", f"127.0.0.1:{PORT + 1}", "--data", "busy"]
+        assert subprocess.run(second, timeout=60).returncode == 3, "two servers shared the data"
+
+    with server("busy"):  # The first was killed.
+        assert Planner().ask("SHOW BLOCK a") == ["target 5 tolerance 5", "sheds peak 10"] + winners
+
+
+def largest_registry():
+    """20,000 feeders in 500 blocks under 300 profiles, with the longest names."""
+    feeders = [f"{i:f>64}" for i in range(20_000)]
+    blocks = [f"{i:b>64}" for i in range(500)]
+    profiles = [f"p{i}" for i in range(299)]
+    loads = " ".join(f"{profile}=2.5" for profile in profiles)
+
+    def home(index, shift=0):
+        return blocks[(index + shift) % 500]
+
+    def expect_whole(planner):
+        assert planner.ask("LIST FEEDERS") == sorted(
+            f"{feeder} block {home(i, 1)}" for i, feeder in enumerate(feeders)
+        )
+        assert planner.ask(f"SHOW BLOCK {blocks[0]}")[1:301] == [
+            f"sheds {profile} 100" for profile in profiles + ["last"]
+        ]
+
+    with server("large"):
+        planner = Planner()
+        with timed("register everything"):
+            planner.accept(";".join(f"PROFILE {profile}" for profile in profiles))
+            for at in range(0, 20_000, 1_250):
+                planner.accept(";".join(f"FEEDER {name} {loads}" for name in feeders[at : at + 1_250]))
+            planner.accept("PROFILE last " + " ".join(f"{feeder}=2.5" for feeder in feeders))
+            moves = [f"MOVE {feeder} - {home(i)}" for i, feeder in enumerate(feeders)]
+            planner.accept(";".join([f"BLOCK {block} 100 1" for block in blocks] + moves))
+        with timed("move every feeder"):
+            planner.accept(";".join(f"MOVE {f} {home(i)} {home(i, 1)}" for i, f in enumerate(feeders)))
+        with timed("change one load"):
+            planner.accept(f"LOAD {feeders[0]} last 2.5")
+        refusal = planner.send(f"LOAD {feeders[0]} last 3.501")
+        assert refusal == f"ERR out_of_tolerance {blocks[1]} last 101.001 99 101", refusal
+
+        # The longest line is read, even when it's the costliest kind to parse.
+        crowded = ("FEEDER new " + " ".join(f"{i:x}=1" for i in range(520_000))).ljust(MAX_LINE)
+        assert planner.send(crowded) == "ERR too_many feeder"
+        assert Planner().send(crowded + " ") == "ERR too_long"
+
+    with timed("start after a kill, read and stop"), server("large") as process:
+        expect_whole(Planner())
+        process.terminate()
+        assert process.wait(60) == 0, "the server didn't stop cleanly"
+
+    with timed("start from a snapshot and read"), server("large"):
+        expect_whole(Planner())
+
+
+many_planners()
+largest_registry()
