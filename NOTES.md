@@ -19,3 +19,14 @@
    profile that really would have broken.
 5. A proposal that keeps the rules is accepted, whole, and changes only what it names.
 6. An acknowledged change survives any crash or restart, and no proposal is ever half applied.
+
+## Other rules that a planner would notice
+- Both ends of a tolerance are inside it. A target or a tolerance can't be negative.
+- If several blocks or profiles would break, the refusal names just one pair.
+- While there are no profiles, any block is within tolerance. The first profile has to fit them all.
+- Protecting a feeder twice, or unprotecting one that isn't protected, is refused as `misplaced`.
+- A proposal that's accepted but changes nothing still gets a revision.
+- Profiles are listed in the order they were registered, and feeders and blocks by name, in ASCII order.
+- A line may end in LF or CR LF. A blank line gets no reply, and one with no ending is never run.
+- Requests may be sent without waiting, and are answered in order. A refusal doesn't stop later ones.
+- A connection is closed after an hour of silence, or if one line takes five minutes to arrive.

@@ -1,4 +1,108 @@
 # Shedding Block Registry
 
-A TCP server that holds the authoritative map of feeders to load-shedding blocks. SPEC.md says what
-it's for.
+A TCP server that holds the authoritative map of feeders to load-shedding blocks. It accepts a change
+only if every block still sheds its target, give or take its tolerance, under every load profile, and
+no protected feeder is in a block. A change is on disk before it's acknowledged.
+
+## Running it
+
+    stet build
+    tmp/main --listen 127.0.0.1:7000 --data data
+
+There's no sign-in or encryption, so listen only where everyone is a planner. Once the folder has
+data, set `DATA_THERE=1`, and the server will refuse to start empty on a mistyped path. Stop it with
+SIGTERM before you upgrade, since a new build won't replay the log that a killed one left behind.
+
+Connect with any line client, such as `nc 127.0.0.1 7000`, and send the lines marked `>`:
+
+    > PROFILE winter; PROFILE summer
+    OK 1
+    > FEEDER mill winter=12 summer=10; FEEDER town winter=8 summer=10.5
+    OK 2
+    > FEEDER port winter=11 summer=11; FEEDER hospital winter=1 summer=1; PROTECT hospital
+    OK 3
+    > BLOCK A 20 2; MOVE mill - A; MOVE town - A
+    OK 4
+    > MOVE mill A -
+    ERR out_of_tolerance A winter 8 18 22
+    > MOVE hospital - A
+    ERR misplaced hospital protected
+    > MOVE mill A -; MOVE port - A
+    OK 5
+    > SHOW BLOCK A
+    OK 5 5
+    target 20 tolerance 2
+    sheds winter 19
+    sheds summer 21.5
+    feeder port
+    feeder town
+
+## The protocol
+
+Each request is one line. Names have 1 to 64 ASCII letters, digits and `-_./`, and begin with a letter
+or digit. Case matters. Power is in megawatts, up to 1,000,000, with at most three decimals. A feeder
+that exports power has a negative load.
+
+A **proposal** is one or more edits with `;` between them. They're made in order, and accepted or
+refused together, and only the final map has to be within tolerance. The reply is `OK revision`, where
+the revision counts the accepted proposals.
+
+| Edit | What it does |
+|-|-|
+| `PROFILE name feeder=MW …` | Registers a profile, with a load for every feeder |
+| `FEEDER name profile=MW …` | Registers a feeder, with a load under every profile. It starts *spare*, in no block |
+| `LOAD feeder profile MW` | Changes one load |
+| `BLOCK name target tolerance` | Creates a block, or changes its figures. Fill a new one in the same proposal |
+| `MOVE feeder from to` | Moves a feeder between blocks, if it's still in `from`. `-` means no block |
+| `PROTECT feeder`, `UNPROTECT feeder` | Protects a spare feeder, or makes a protected one spare |
+| `REMOVE PROFILE name`, `REMOVE FEEDER name`, `REMOVE BLOCK name` | Removes a profile, a spare feeder or an empty block |
+
+A **question** is answered by `OK revision count`, and then that many lines. A *place* is `spare`,
+`protected` or `block name`.
+
+| Question | Its lines |
+|-|-|
+| `SHOW BLOCK name` | `target MW tolerance MW`, then `sheds profile MW` for each profile, then `feeder name` for each feeder |
+| `SHOW FEEDER name` | Its place, then `load profile MW` for each profile |
+| `LIST BLOCKS` | `name target MW tolerance MW` for each |
+| `LIST FEEDERS` | `name place` for each, which is the whole map |
+| `LIST PROFILES` | Each name |
+
+| After `ERR` | What it means |
+|-|-|
+| `out_of_tolerance block profile total low high` | The block would shed `total` under that profile |
+| `misplaced feeder place` | The feeder is in that place, and not where the edit needs it |
+| `missing_load feeder profile` | A registration left out that load |
+| `unknown kind name`, `exists kind name`, `not_empty block` | The name isn't registered, is already, or still has feeders |
+| `too_many kind` | The quotas are 20,000 feeders, 500 blocks, 300 profiles, and 50,000 edits in a line |
+| `bad_edit position`, `bad_query` | The line is malformed. The first edit is at position 1 |
+| `unavailable` | The server is short of disk or memory, or is stopping. Try again later |
+| `outcome_unknown` | The proposal may have been saved. Look at the map, as you should if no reply comes |
+| `not_a_command`, `too_long`, `busy` | The first word is unknown, the line is over 4 MiB, or the server is full. The connection is then closed |
+
+Apart from `outcome_unknown`, an error means that nothing changed.
+
+## What's proved
+
+These are proved of the rules in src/plan.stet, src/shedding.stet and src/registry.stet.
+- After every accepted proposal, each block is within its tolerance under every profile. That's checked
+  on every proposal, and the check is proved to match the exact sum of the block's loads.
+- If a proposal's edits can all be made, it's accepted exactly when the map that they make is within
+  tolerance. Otherwise the refusal names a block and profile that are out of it, with the true total.
+- A refused proposal changes nothing.
+- A protected feeder stays protected unless a proposal unprotects that very feeder. Each feeder has one
+  place, so by its type it can't be in two blocks, or be both protected and in a block.
+- A feeder keeps its place unless an edit moves, protects, unprotects or removes it, and a move that's
+  made puts it where it was sent.
+- Every feeder has a load under every profile, and none is in a block that doesn't exist.
+
+## What's only tested
+
+- Which edits can be made, that they record the loads and targets they're given, and the wording of
+  replies. These are compared with a plain model, and parsing has examples too.
+- That acknowledged changes survive kills, power failures and bad disks, and that no proposal is half
+  saved. Those run in simulation, and test/run.py also kills the built server.
+- That planners who work at once see one history, in which every map is within tolerance.
+
+Each proposal copies and checks the whole map, while other requests wait. With every quota full, that
+takes about 0.1 s.
