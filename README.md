@@ -88,7 +88,7 @@ These are proved of the rules in src/plan.stet, src/shedding.stet and src/regist
 - After every accepted proposal, each block is within its tolerance under every profile. That's checked
   on every proposal, and the check is proved to match the exact sum of the block's loads.
 - If a proposal's edits can all be made, it's accepted exactly when the map that they make is within
-  tolerance. Otherwise the refusal names a block and profile that are out of it, with the true total.
+  tolerance. If that map isn't, the refusal names a block and profile that break, with the true total.
 - A refused proposal changes nothing.
 - A protected feeder stays protected unless a proposal unprotects that very feeder. Each feeder has one
   place, so by its type it can't be in two blocks, or be both protected and in a block.
