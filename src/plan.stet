@@ -1,5 +1,6 @@
 // A shedding plan, and the edits that planners can make to it.
 import bytes { Bytes }
+import ./meaning { can_make, is_cause, may_relocate, place_of, unprotects }
 import ./refusal { Refusal }
 import ./values { Amount, Load, Name, Place }
 
@@ -64,7 +65,7 @@ pub fn Plan.after(self, edits: [Edit]) -> Plan fails Refusal {
   claim if succeeds {
     every name, feeder in @feeders {
       if feeder.place is :protected and not edits.any(step => unprotects(step, name)) {
-        result.place_of(name) == :protected
+        place_of(result, name) == :protected
       }
     }
   }
@@ -72,7 +73,7 @@ pub fn Plan.after(self, edits: [Edit]) -> Plan fails Refusal {
   // No feeder changes its place as a side effect of an edit to something else.
   claim if succeeds {
     every name, feeder in @feeders {
-      if not edits.any(step => may_relocate(step, name)) { result.place_of(name) == feeder.place }
+      if not edits.any(step => may_relocate(step, name)) { place_of(result, name) == feeder.place }
     }
   }
 
@@ -82,16 +83,24 @@ pub fn Plan.after(self, edits: [Edit]) -> Plan fails Refusal {
 }
 
 fn Plan.apply(edit self, step: Edit) fails Refusal {
+  // An edit is made exactly when it can be, and a refusal gives a true reason.
+  claim succeeds == can_make(old self, step)
+  claim if fails reason { is_cause(old self, step, reason) }
+
   claim every name, feeder in old @feeders {
     if not may_relocate(step, name) or (feeder.place is :protected and not unprotects(step, name)) {
-      @place_of(name) == feeder.place
+      place_of(self, name) == feeder.place
     }
   }
 
   // A feeder ends up where it was sent.
-  claim if succeeds and step is :protect(name) { @place_of(name) == :protected }
+  claim if succeeds and step is :protect(name) { place_of(self, name) == :protected }
   claim if succeeds and step is :move(name, _, to) {
-    if to is some(block) { @place_of(name) == :block(block) } else { @place_of(name) == :spare }
+    if to is some(block) {
+      place_of(self, name) == :block(block)
+    } else {
+      place_of(self, name) == :spare
+    }
   }
 
   match step {
@@ -186,17 +195,4 @@ fn Plan.remove_block(edit self, name: Name) fails Refusal {
   _ = @block(name)
   if @feeders.any((_, feeder) => feeder.is_in(name)) { fail Refusal.not_empty(name) }
   _ = @blocks.swap_remove(name)
-}
-
-// ## Terms for the claims
-
-spec fn Plan.place_of(self, name: Name) -> Place? { @feeders.get(name)?.place }
-
-spec fn unprotects(step: Edit, feeder: Name) -> Bool { step is :unprotect(name) and name == feeder }
-
-spec fn may_relocate(step: Edit, feeder: Name) -> Bool {
-  match step {
-    :move(name, _, _) | :protect(name) | :unprotect(name) | :remove_feeder(name) => name == feeder
-    else => false
-  }
 }

@@ -1,0 +1,109 @@
+// What each edit means, as README.md gives it. The claims in plan.stet hold the code to these
+// terms, so they call none of that code, and have their own copies of the quotas.
+import ./plan { Edit, Plan }
+import ./refusal { Refusal }
+import ./values { Name, Place }
+
+// It's none if the feeder isn't registered.
+pub spec fn place_of(plan: Plan, feeder: Name) -> Place? { plan.feeders.get(feeder)?.place }
+
+// The place that one end of a MOVE stands for.
+spec fn place_for(block: Name?) -> Place {
+  if block is some(name) { :block(name) } else { :spare }
+}
+
+spec fn has_feeders(plan: Plan, block: Name) -> Bool {
+  any _, feeder in plan.feeders { feeder.place == :block(block) }
+}
+
+// ## When an edit can be made
+
+pub spec fn can_make(plan: Plan, step: Edit) -> Bool {
+  match step {
+    :add_profile(name, loads) => not plan.profiles.has(name)
+      and plan.profiles.size < 300
+      and (every feeder, _ in loads { plan.feeders.has(feeder) })
+      and (every feeder, _ in plan.feeders { loads.has(feeder) })
+    :add_feeder(name, loads) => not plan.feeders.has(name)
+      and plan.feeders.size < 20_000
+      and (every profile, _ in loads { plan.profiles.has(profile) })
+      and (every profile in plan.profiles { loads.has(profile) })
+    :set_load(feeder, profile, _) => plan.feeders.has(feeder) and plan.profiles.has(profile)
+    :set_block(name, _) => plan.blocks.has(name) or plan.blocks.size < 500
+    :move(feeder, from, to) => place_of(plan, feeder) == place_for(from)
+      and (if to is some(block) { plan.blocks.has(block) })
+    :protect(feeder) | :remove_feeder(feeder) => place_of(plan, feeder) == :spare
+    :unprotect(feeder) => place_of(plan, feeder) == :protected
+    :remove_profile(name) => plan.profiles.has(name)
+    :remove_block(name) => plan.blocks.has(name) and not has_feeders(plan, name)
+  }
+}
+
+// Whether this is a true reason to refuse the edit. An edit may have several.
+pub spec fn is_cause(plan: Plan, step: Edit, reason: Refusal) -> Bool {
+  match reason {
+    :out_of_tolerance(_) => false  // Only the plan that a whole proposal ends with is held to that.
+    :unknown(:feeder, name) => needs_feeder(step, name) and not plan.feeders.has(name)
+    :unknown(:profile, name) => needs_profile(step, name) and not plan.profiles.has(name)
+    :unknown(:block, name) => needs_block(step, name) and not plan.blocks.has(name)
+    :exists(:feeder, name) => step is :add_feeder(new, _) and new == name and plan.feeders.has(name)
+    :exists(:profile, name) =>
+      step is :add_profile(new, _) and new == name and plan.profiles.has(name)
+    :exists(:block, _) => false  // BLOCK changes one that exists.
+    :too_many(:feeder) => step is :add_feeder(_, _) and plan.feeders.size >= 20_000
+    :too_many(:profile) => step is :add_profile(_, _) and plan.profiles.size >= 300
+    :too_many(:block) =>
+      step is :set_block(name, _) and not plan.blocks.has(name) and plan.blocks.size >= 500
+    :missing_load(feeder, profile) => match step {
+      :add_feeder(name, loads) =>
+        name == feeder and plan.profiles.has(profile) and not loads.has(profile)
+      :add_profile(name, loads) =>
+        name == profile and plan.feeders.has(feeder) and not loads.has(feeder)
+      else => false
+    }
+    :misplaced(feeder, actual) => place_of(plan, feeder) == actual and match step {
+      :move(name, from, _) => name == feeder and actual != place_for(from)
+      :protect(name) | :remove_feeder(name) => name == feeder and actual != :spare
+      :unprotect(name) => name == feeder and actual != :protected
+      else => false
+    }
+    :not_empty(block) => step == :remove_block(block) and has_feeders(plan, block)
+  }
+}
+
+spec fn needs_feeder(step: Edit, feeder: Name) -> Bool {
+  match step {
+    :add_profile(_, loads) => loads.has(feeder)
+    :set_load(name, _, _) => name == feeder
+    else => may_relocate(step, feeder)
+  }
+}
+
+spec fn needs_profile(step: Edit, profile: Name) -> Bool {
+  match step {
+    :add_feeder(_, loads) => loads.has(profile)
+    :set_load(_, name, _) | :remove_profile(name) => name == profile
+    else => false
+  }
+}
+
+spec fn needs_block(step: Edit, block: Name) -> Bool {
+  match step {
+    :move(_, from, to) => from == block or to == block
+    :remove_block(name) => name == block
+    else => false
+  }
+}
+
+// ## What an edit names
+
+pub spec fn unprotects(step: Edit, feeder: Name) -> Bool {
+  step is :unprotect(name) and name == feeder
+}
+
+pub spec fn may_relocate(step: Edit, feeder: Name) -> Bool {
+  match step {
+    :move(name, _, _) | :protect(name) | :unprotect(name) | :remove_feeder(name) => name == feeder
+    else => false
+  }
+}
