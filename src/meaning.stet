@@ -1,11 +1,16 @@
 // What each edit means, as README.md gives it. The claims in plan.stet hold the code to these
 // terms, so they call none of that code, and have their own copies of the quotas.
-import ./plan { Edit, Plan }
+import ./plan { Block, Edit, Plan }
 import ./refusal { Refusal }
-import ./values { Name, Place }
+import ./values { Load, Name, Place }
 
 // It's none if the feeder isn't registered.
 pub spec fn place_of(plan: Plan, feeder: Name) -> Place? { plan.feeders.get(feeder)?.place }
+
+// It's none unless both names are registered.
+pub spec fn load_of(plan: Plan, feeder: Name, profile: Name) -> Load? {
+  (try plan.feeders.get(feeder)).loads.get(try plan.profiles.find(profile))
+}
 
 // The place that one end of a MOVE stands for.
 spec fn place_for(block: Name?) -> Place {
@@ -92,6 +97,63 @@ spec fn needs_block(step: Edit, block: Name) -> Bool {
     :move(_, from, to) => from == block or to == block
     :remove_block(name) => name == block
     else => false
+  }
+}
+
+// ## What an edit does
+
+// Whether `now` is the plan that the edit makes from `was`. This leaves nothing open, apart from
+// the order of a Map's entries, since it gives every profile, place, load and block.
+pub spec fn is_effect(was: Plan, step: Edit, now: Plan) -> Bool {
+  now.profiles == next_profiles(was.profiles, step)
+    and (every feeder: Name {
+      place_of(now, feeder) == next_place(place_of(was, feeder), step, feeder)
+    })
+    and (every feeder: Name {
+      every profile: Name {
+        load_of(now, feeder, profile)
+          == next_load(load_of(was, feeder, profile), step, feeder, profile)
+      }
+    })
+    and (every block: Name {
+      now.blocks.get(block) == next_block(was.blocks.get(block), step, block)
+    })
+}
+
+spec fn next_profiles(was: [Name], step: Edit) -> [Name] {
+  match step {
+    :add_profile(name, _) => was + [name]
+    :remove_profile(name) if was.find(name) is some(index) => was.without(index)
+    else => was
+  }
+}
+
+spec fn next_place(was: Place?, step: Edit, feeder: Name) -> Place? {
+  match step {
+    :add_feeder(name, _) | :unprotect(name) if name == feeder => :spare
+    :move(name, _, to) if name == feeder => place_for(to)
+    :protect(name) if name == feeder => :protected
+    :remove_feeder(name) if name == feeder => none
+    else => was
+  }
+}
+
+spec fn next_load(was: Load?, step: Edit, feeder: Name, profile: Name) -> Load? {
+  match step {
+    :add_profile(name, loads) if name == profile => loads.get(feeder)
+    :add_feeder(name, loads) if name == feeder => loads.get(profile)
+    :set_load(name, under, load) if name == feeder and under == profile => load
+    :remove_profile(name) if name == profile => none
+    :remove_feeder(name) if name == feeder => none
+    else => was
+  }
+}
+
+spec fn next_block(was: Block?, step: Edit, block: Name) -> Block? {
+  match step {
+    :set_block(name, figures) if name == block => figures
+    :remove_block(name) if name == block => none
+    else => was
   }
 }
 

@@ -1,6 +1,6 @@
 // A shedding plan, and the edits that planners can make to it.
 import bytes { Bytes }
-import ./meaning { can_make, is_cause, may_relocate, place_of, unprotects }
+import ./meaning { can_make, is_cause, is_effect, load_of, may_relocate, place_of, unprotects }
 import ./refusal { Refusal }
 import ./values { Amount, Load, Name, Place }
 
@@ -22,6 +22,11 @@ pub type Plan {
   pub readonly blocks: Map<Name, Block> = Map(),
 }
   claim @feeders.size <= max_feeders
+  // No profile is listed twice, so a profile's name picks out one load.
+  // allow(slow-guard): There are at most 300 profiles, and only the server writes a snapshot.
+  claim every later in 0..@profiles.size {
+    every earlier in 0..later { @profiles[earlier] != @profiles[later] }
+  }
   // Every feeder has a load under every profile.
   claim every _, feeder in @feeders { feeder.loads.size == @profiles.size }
   // No feeder is in a block that doesn't exist.
@@ -87,6 +92,9 @@ fn Plan.apply(edit self, step: Edit) fails Refusal {
   claim succeeds == can_make(old self, step)
   claim if fails reason { is_cause(old self, step, reason) }
 
+  // It does all that it says, and nothing else.
+  claim if succeeds { is_effect(old self, step, self) }
+
   claim every name, feeder in old @feeders {
     if not may_relocate(step, name) or (feeder.place is :protected and not unprotects(step, name)) {
       place_of(self, name) == feeder.place
@@ -120,6 +128,13 @@ fn Plan.apply(edit self, step: Edit) fails Refusal {
 // ## Profiles, feeders and their loads
 
 fn Plan.add_profile(edit self, name: Name, load_by_feeder: Map<Name, Load>) fails Refusal {
+  spec step = Edit.add_profile(name, load_by_feeder)
+  claim succeeds == can_make(old self, step)
+  claim if succeeds { is_effect(old self, step, self) }
+  claim if fails reason {
+    is_cause(old self, step, reason) and identical(self, old self)
+  }
+
   if @profiles.has(name) { fail Refusal.exists(:profile, name) }
   if @profiles.size >= max_profiles { fail Refusal.too_many(:profile) }
   for feeder, _ in load_by_feeder { _ = @feeder(feeder) }
@@ -129,19 +144,50 @@ fn Plan.add_profile(edit self, name: Name, load_by_feeder: Map<Name, Load>) fail
 
   @profiles.push(name)
   for feeder_name, edit feeder in @feeders { feeder.loads.push(load_by_feeder[feeder_name]) }
+  prove every other: Name { @feeders.has(other) == (old @feeders).has(other) }
+  prove every other, feeder in @feeders {
+    feeder.loads == (old @feeders)[other].loads + [load_by_feeder[other]]
+  }
+
+  prove @profiles.find(name) == old @profiles.size
+  prove every profile: Name {
+    if profile != name { @profiles.find(profile) == (old @profiles).find(profile) }
+  }
 }
 
 fn Plan.add_feeder(edit self, name: Name, load_by_profile: Map<Name, Load>) fails Refusal {
+  spec step = Edit.add_feeder(name, load_by_profile)
+  claim succeeds == can_make(old self, step)
+  claim if succeeds { is_effect(old self, step, self) }
+  claim if fails reason {
+    is_cause(old self, step, reason) and identical(self, old self)
+  }
+
   if @feeders.has(name) { fail Refusal.exists(:feeder, name) }
   if @feeders.size >= max_feeders { fail Refusal.too_many(:feeder) }
   for profile, _ in load_by_profile { _ = @profile_index(profile) }
 
   var loads = List<Load>()
-  for profile in @profiles {
+  for at, profile in @profiles {
+    invariant loads.size == at
+    invariant every i in 0..at { load_by_profile.get(@profiles[i]) == loads[i] }
+
     loads.push(load_by_profile.get(profile) else fail Refusal.missing_load(name, profile))
   }
 
   @feeders[name] = Feeder { place: :spare, loads }
+  prove every profile: Name {
+    if @profiles.find(profile) is some(i) {
+      load_by_profile.get(profile) == @feeders[name].loads[i]
+    } else {
+      not load_by_profile.has(profile)
+    }
+  }
+
+  prove every profile: Name { load_of(self, name, profile) == load_by_profile.get(profile) }
+  prove every other: Name {
+    if other != name { @feeders.get(other) == (old @feeders).get(other) }
+  }
 }
 
 fn Plan.set_load(edit self, name: Name, profile: Name, load: Load) fails Refusal {
