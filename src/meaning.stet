@@ -105,6 +105,7 @@ spec fn needs_block(step: Edit, block: Name) -> Bool {
 // Whether `now` is the plan that the edit makes from `was`. This leaves nothing open, apart from
 // the order of a Map's entries, since it gives every profile, place, load and block.
 pub spec fn is_effect(was: Plan, step: Edit, now: Plan) -> Bool {
+  opaque
   now.profiles == next_profiles(was.profiles, step)
     and (every feeder: Name {
       place_of(now, feeder) == next_place(place_of(was, feeder), step, feeder)
@@ -154,6 +155,29 @@ spec fn next_block(was: Block?, step: Edit, block: Name) -> Block? {
     :set_block(name, figures) if name == block => figures
     :remove_block(name) if name == block => none
     else => was
+  }
+}
+
+// ## What a list of edits does
+
+// Whether the edits can all be made, one after another, and take the plan from `was` to `now`.
+pub spec fn leads_to(was: Plan, edits: [Edit], now: Plan) -> Bool {
+  last = edits.last() else return identical(was, now)
+  any draft: Plan {
+    leads_to(was, edits[..edits.size - 1], draft)
+      and can_make(draft, last)
+      and is_effect(draft, last, now)
+  }
+}
+
+// Whether this is a true reason to refuse the first of the edits that can't be made.
+pub spec fn is_stopped_by(was: Plan, edits: [Edit], reason: Refusal) -> Bool {
+  any at in 0..edits.size {
+    any draft: Plan {
+      leads_to(was, edits[..at], draft)
+        and not can_make(draft, edits[at])
+        and is_cause(draft, edits[at], reason)
+    }
   }
 }
 

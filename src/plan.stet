@@ -1,6 +1,9 @@
 // A shedding plan, and the edits that planners can make to it.
 import bytes { Bytes }
-import ./meaning { can_make, is_cause, is_effect, load_of, may_relocate, place_of, unprotects }
+import ./meaning {
+  can_make, is_cause, is_effect, is_stopped_by, leads_to, load_of, may_relocate, place_of,
+  unprotects,
+}
 import ./refusal { Refusal }
 import ./values { Amount, Load, Name, Place }
 
@@ -65,6 +68,10 @@ fn Plan.profile_index(self, name: Name) -> Size fails Refusal {
 
 // Returns the plan that results from making the edits in order.
 pub fn Plan.after(self, edits: [Edit]) -> Plan fails Refusal {
+  // It makes every edit, in order, and only fails if it comes to one that can't be made.
+  claim if succeeds { leads_to(self, edits, result) }
+  claim if fails reason { is_stopped_by(self, edits, reason) }
+
   // **Protection.** Whatever else the edits say, a protected feeder stays registered, protected and
   // so out of every block, unless one of them unprotects that very feeder.
   claim if succeeds {
@@ -83,7 +90,12 @@ pub fn Plan.after(self, edits: [Edit]) -> Plan fails Refusal {
   }
 
   var draft = copy self
-  for step in edits { draft.apply(step) }
+  for at, step in edits {
+    invariant leads_to(self, edits[..at], draft)
+
+    draft.apply(step)
+  }
+
   draft
 }
 

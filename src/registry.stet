@@ -1,5 +1,6 @@
 // The authoritative plan. Only an accepted proposal can change it.
 import bytes { Bytes }
+import ./meaning { is_stopped_by, leads_to }
 import ./plan { Edit, Plan }
 import ./refusal { Refusal }
 import ./shedding { has_breach, is_within_tolerance }
@@ -24,6 +25,7 @@ pub fn Registry.new() -> Registry { Registry { plan: Plan.new(), revision: 0 } }
 // end with has to be within tolerance, so that feeders can be swapped.
 pub fn Registry.propose(edit self, proposal: Proposal) -> Revision fails Refusal {
   claim if succeeds { is_within_tolerance(@plan) }
+  claim if succeeds { leads_to(old @plan, proposal.edits, @plan) }
   claim if fails { identical(self, old self) }
 
   // A proposal whose edits can all be made is accepted exactly when its plan is within tolerance.
@@ -37,7 +39,7 @@ pub fn Registry.propose(edit self, proposal: Proposal) -> Revision fails Refusal
       fails :out_of_tolerance(breach) and has_breach(wanted, breach)
     }
   } else {
-    fails
+    fails reason and is_stopped_by(old @plan, proposal.edits, reason)
   }
 
   draft = @plan.after(proposal.edits)
