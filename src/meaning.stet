@@ -193,3 +193,19 @@ pub spec fn may_relocate(step: Edit, feeder: Name) -> Bool {
     else => false
   }
 }
+
+pub spec fn may_change_load(step: Edit, feeder: Name, profile: Name) -> Bool {
+  match step {
+    :add_feeder(name, _) | :remove_feeder(name) => name == feeder
+    :add_profile(name, _) | :remove_profile(name) => name == profile
+    :set_load(name, under, _) => name == feeder and under == profile
+    else => false
+  }
+}
+
+pub spec fn may_change_block(step: Edit, block: Name) -> Bool {
+  match step {
+    :set_block(name, _) | :remove_block(name) => name == block
+    else => false
+  }
+}

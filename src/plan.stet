@@ -1,8 +1,8 @@
 // A shedding plan, and the edits that planners can make to it.
 import bytes { Bytes }
 import ./meaning {
-  can_make, is_cause, is_effect, is_stopped_by, leads_to, load_of, may_relocate, place_of,
-  unprotects,
+  can_make, is_cause, is_effect, is_stopped_by, leads_to, load_of, may_change_block,
+  may_change_load, may_relocate, place_of, unprotects,
 }
 import ./refusal { Refusal }
 import ./values { Amount, Load, Name, Place }
@@ -86,6 +86,49 @@ pub fn Plan.after(self, edits: [Edit]) -> Plan fails Refusal {
   claim if succeeds {
     every name, feeder in @feeders {
       if not edits.any(step => may_relocate(step, name)) { place_of(result, name) == feeder.place }
+    }
+  }
+
+  // Nor does a load, a target or a tolerance change that way.
+  claim if succeeds {
+    every feeder: Name {
+      every profile: Name {
+        if not edits.any(step => may_change_load(step, feeder, profile)) {
+          load_of(result, feeder, profile) == load_of(self, feeder, profile)
+        }
+      }
+    }
+  }
+
+  claim if succeeds {
+    every block: Name {
+      if not edits.any(step => may_change_block(step, block)) {
+        result.blocks.get(block) == @blocks.get(block)
+      }
+    }
+  }
+
+  // No PROTECT is lost. Only a later UNPROTECT of that very feeder undoes it.
+  claim if succeeds {
+    every at in 0..edits.size {
+      if edits[at] is :protect(name)
+          and (every later in at + 1..edits.size { not unprotects(edits[later], name) }) {
+        place_of(result, name) == :protected
+      }
+    }
+  }
+
+  // No MOVE is lost. The feeder ends up where it was sent, unless a later edit relocates it.
+  claim if succeeds {
+    every at in 0..edits.size {
+      if edits[at] is :move(name, _, to)
+          and (every later in at + 1..edits.size { not may_relocate(edits[later], name) }) {
+        if to is some(block) {
+          place_of(result, name) == :block(block)
+        } else {
+          place_of(result, name) == :spare
+        }
+      }
     }
   }
 

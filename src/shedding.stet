@@ -1,4 +1,5 @@
 // What each block sheds, and whether that's close enough to its target.
+import ./meaning { load_of, place_of }
 import ./plan { Feeder, Plan }
 import ./refusal { Breach }
 import ./values { Megawatts, Name }
@@ -25,6 +26,22 @@ pub spec fn is_within_tolerance(plan: Plan) -> Bool {
         <= kilowatts_shed(plan, name, profile) - block.target.units
         <= block.tolerance.units
     }
+  }
+}
+
+// The rule counts profiles by position, and edits give loads by name. These are the same loads.
+pub proof fn sheds_the_named_loads(plan: Plan, block: Name, profile: Int) {
+  require 0 <= profile < plan.profiles.size
+
+  claim kilowatts_shed(plan, block, profile) == plan.feeders.entry_list()
+    .sum(entry => named_share(plan, entry.key, block, plan.profiles[profile]))
+}
+
+spec fn named_share(plan: Plan, feeder: Name, block: Name, profile: Name) -> Int {
+  if place_of(plan, feeder) == :block(block) and load_of(plan, feeder, profile) is some(load) {
+    load.units
+  } else {
+    0
   }
 }
 
