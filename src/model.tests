@@ -11,6 +11,9 @@ pub type Band = Int where 0 <= it <= 6
 pub type Step =
   | profile(ProfileName, Power)
   | feeder(FeederName, Power)
+  // These two give loads for just the names that they list, which may be too few or too many.
+  | profile_for(ProfileName, Set<FeederName>)
+  | feeder_for(FeederName, Set<ProfileName>)
   | load(FeederName, ProfileName, Power)
   | block(BlockName, target: Band, tolerance: Band)
   | move(FeederName, from: BlockName?, to: BlockName?)
@@ -45,16 +48,20 @@ pub const opening: List<Step> = [
   :protect(:i),
 ]
 
-// Returns the line that a planner would send for these steps, and the model after them. That's none
-// if a step can't be taken. The model may be out of tolerance.
-pub fn Model.attempt(self, steps: [Step]) -> (Text, Model?) {
-  var next = copy self, edits = List<Text>(), is_possible = true
+// A proposal, as a planner would send it. It has to get one of the `refusals`, and if there are
+// none it has to be accepted, and leave `next`.
+pub data Attempt { line: Text, refusals: List<Text>, next: Model }
+
+pub fn Model.attempt(self, steps: [Step]) -> Attempt {
+  var next = copy self, edits = List<Text>(), refusals = List<Text>()
   for step in steps {
     edits.push(next.spell(step))
-    if is_possible { is_possible = next.make(step) }
+    if refusals.is_empty() { refusals = next.objections(step).map(words => "ERR {words}") }
+    if refusals.is_empty() { next.make(step) }
   }
 
-  (edits.join("; "), if is_possible { next } else { none })
+  if refusals.is_empty() { refusals = next.breaches() }
+  Attempt { line: edits.join("; "), refusals, next }
 }
 
 // A new feeder's or profile's loads differ by one from each other, so that a mix-up shows.
@@ -64,10 +71,10 @@ fn load_for(power: Power, feeder: FeederName, profile: ProfileName) -> Int {
 
 fn Model.spell(self, step: Step) -> Text {
   match step {
-    :profile(name, power) => "PROFILE {name.name} "
-      + @feeders.map(feeder => "{feeder.name}={load_for(power, feeder, name)}").join(" ")
-    :feeder(name, power) => "FEEDER {name.name} "
-      + @profiles.map(profile => "{profile.name}={load_for(power, name, profile)}").join(" ")
+    :profile(name, power) => spell_profile(name, power, @feeders.keys())
+    :feeder(name, power) => spell_feeder(name, power, @profiles)
+    :profile_for(name, feeders) => spell_profile(name, 0, feeders.keys())
+    :feeder_for(name, profiles) => spell_feeder(name, 0, profiles.keys())
     :load(feeder, profile, power) => "LOAD {feeder.name} {profile.name} {power}"
     :block(name, target, tolerance) => "BLOCK {name.name} {target} {tolerance}"
     :move(feeder, from, to) => "MOVE {feeder.name} {from?.name else "-"} {to?.name else "-"}"
@@ -79,59 +86,105 @@ fn Model.spell(self, step: Step) -> Text {
   }
 }
 
-// Returns false if the step can't be taken, and the model must then be discarded.
-fn Model.make(edit self, step: Step) -> Bool {
+fn spell_profile(name: ProfileName, power: Power, feeders: [FeederName]) -> Text {
+  loads = feeders.map(feeder => "{feeder.name}={load_for(power, feeder, name)}")
+  "PROFILE {name.name} {loads.join(" ")}"
+}
+
+fn spell_feeder(name: FeederName, power: Power, profiles: [ProfileName]) -> Text {
+  loads = profiles.map(profile => "{profile.name}={load_for(power, name, profile)}")
+  "FEEDER {name.name} {loads.join(" ")}"
+}
+
+// ## Refusing a step
+
+// Every true reason why the step can't be taken. README.md doesn't say which of several is given.
+fn Model.objections(self, step: Step) -> List<Text> {
+  match step {
+    :profile(name, _) => @objections(:profile_for(name, @feeders))
+    :feeder(name, _) => @objections(:feeder_for(name, Set.of(@profiles)))
+    :profile_for(name, given) => objection(@profiles.has(name), "exists profile {name.name}")
+      + given.keys().flat_map(feeder => @need_feeder(feeder))
+      + @feeders.keys().flat_map(
+        feeder => objection(not given.has(feeder), "missing_load {feeder.name} {name.name}")
+      )
+    :feeder_for(name, given) => objection(@feeders.has(name), "exists feeder {name.name}")
+      + given.keys().flat_map(profile => @need_profile(profile))
+      + @profiles.flat_map(
+        profile => objection(not given.has(profile), "missing_load {name.name} {profile.name}")
+      )
+    :load(feeder, profile, _) => @need_feeder(feeder) + @need_profile(profile)
+    :block(_, _, _) => []
+    :move(feeder, from, to) => {
+      source: Text = if from is some(block) { "block {block.name}" } else { "spare" }
+      @need_place(feeder, source) + @need_block(from) + @need_block(to)
+    }
+    :protect(feeder) | :remove_feeder(feeder) => @need_place(feeder, "spare")
+    :unprotect(feeder) => @need_place(feeder, "protected")
+    :remove_profile(name) => @need_profile(name)
+    :remove_block(name) => {
+      block = @blocks.get(name) else return @need_block(name)
+      objection(not block.feeders.is_empty(), "not_empty {name.name}")
+    }
+  }
+}
+
+fn objection(applies: Bool, take words: Text) -> List<Text> {
+  if applies { [words] } else { [] }
+}
+
+fn Model.need_feeder(self, name: FeederName) -> List<Text> {
+  objection(not @feeders.has(name), "unknown feeder {name.name}")
+}
+
+fn Model.need_profile(self, name: ProfileName) -> List<Text> {
+  objection(not @profiles.has(name), "unknown profile {name.name}")
+}
+
+fn Model.need_block(self, block: BlockName?) -> List<Text> {
+  name = block else return []
+  objection(not @blocks.has(name), "unknown block {name.name}")
+}
+
+fn Model.need_place(self, feeder: FeederName, place: Str) -> List<Text> {
+  if not @feeders.has(feeder) { return @need_feeder(feeder) }
+  actual = @places(feeder).join(" and ")
+  objection(actual != place, "misplaced {feeder.name} {actual}")
+}
+
+// ## Taking a step
+
+// The step must have no objections.
+fn Model.make(edit self, step: Step) {
   match step {
     :profile(name, power) => {
-      if @profiles.has(name) { return false }
       @profiles.push(name)
       for feeder in @feeders { @loads[(feeder, name)] = load_for(power, feeder, name) }
     }
     :feeder(name, power) => {
-      if not @feeders.add(name) { return false }
+      _ = @feeders.add(name)
       for profile in @profiles { @loads[(name, profile)] = load_for(power, name, profile) }
     }
-    :load(feeder, profile, power) => {
-      if not @feeders.has(feeder) or not @profiles.has(profile) { return false }
-      @loads[(feeder, profile)] = power
-    }
+    :profile_for(name, _) => @make(:profile(name, 0))
+    :feeder_for(name, _) => @make(:feeder(name, 0))
+    :load(feeder, profile, power) => @loads[(feeder, profile)] = power
     :block(name, target, tolerance) => {
       feeders = copy (@blocks.get(name)?.feeders else Set<FeederName>())
       @blocks[name] = ModelBlock { target, tolerance, feeders }
     }
     :move(feeder, from, to) => {
-      if from is some(name) {
-        edit source = @blocks.get(name) else return false
-        if not source.feeders.has(feeder) { return false }
-        _ = source.feeders.swap_remove(feeder)
-      }
-
-      if not @is_spare(feeder) { return false }
-      if to is some(name) {
-        edit destination = @blocks.get(name) else return false
-        _ = destination.feeders.add(feeder)
-      }
+      if from is some(name) { _ = @blocks[name].feeders.swap_remove(feeder) }
+      if to is some(name) { _ = @blocks[name].feeders.add(feeder) }
     }
-    :protect(feeder) => return @is_spare(feeder) and @protected.add(feeder)
-    :unprotect(feeder) => {
-      if not @protected.has(feeder) { return false }
-      _ = @protected.swap_remove(feeder)
-    }
-    :remove_profile(name) => _ = @profiles.remove(@profiles.find(name) else return false)
-    :remove_feeder(name) => {
-      if not @is_spare(name) { return false }
-      _ = @feeders.swap_remove(name)
-    }
-    :remove_block(name) =>
-      return @blocks.swap_remove(name) is some(gone) and gone.feeders.is_empty()
+    :protect(feeder) => _ = @protected.add(feeder)
+    :unprotect(feeder) => _ = @protected.swap_remove(feeder)
+    :remove_profile(name) => @profiles.retain(profile => profile != name)
+    :remove_feeder(name) => _ = @feeders.swap_remove(name)
+    :remove_block(name) => _ = @blocks.swap_remove(name)
   }
-
-  true
 }
 
-fn Model.is_spare(self, feeder: FeederName) -> Bool {
-  @feeders.has(feeder) and @places(feeder) == ["spare"]
-}
+// ## What planners see
 
 fn Model.places(self, feeder: FeederName) -> List<Text> {
   var places = List<Text>()
@@ -162,8 +215,26 @@ pub fn Model.breaches(self) -> List<Text> {
   breaches
 }
 
+// Every question that the model's names allow, each with its whole reply at this revision.
+pub fn Model.replies(self, revision: Int) -> Map<Text, Text> {
+  var replies = Map<Text, Text>()
+  for name in FeederName.all {
+    replies["SHOW FEEDER {name.name}"] = "ERR unknown feeder {name.name}"
+  }
+
+  for name in BlockName.all {
+    replies["SHOW BLOCK {name.name}"] = "ERR unknown block {name.name}"
+  }
+
+  for (question, lines) in @answers() {
+    replies[question] = "OK {revision} {lines.size}\n{lines.join("\n")}".trim_end()
+  }
+
+  replies
+}
+
 // Questions that show all of the model, each with the lines of its answer.
-pub fn Model.answers(self) -> List<(Text, List<Text>)> {
+fn Model.answers(self) -> List<(Text, List<Text>)> {
   var answers = List<(Text, List<Text>)>(), feeder_list = List<Text>(), block_list = List<Text>()
   for feeder in FeederName.all.filter(name => @feeders.has(name)) {
     feeder_list.append(@places(feeder).map(place => "{feeder.name} {place}"))

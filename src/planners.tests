@@ -23,11 +23,13 @@ fn Replies.note_block(edit self, take reply: Text) { @shown_blocks.push(reply) }
 fn Replies.accepted_count(self) -> Int { @accepted.size }
 
 // The map at each revision from 1, up to the first whose reply is still on its way. It's none if a
-// proposal was accepted that couldn't be made to the map before it.
+// proposal was accepted that the model refuses, as it does if any block is out of tolerance.
 fn Replies.history(self) -> List<Model>? {
   var maps = List<Model>(), map = Model {}
   while @accepted.get(maps.size + 1) is some(steps) {
-    map = try map.attempt(steps).1
+    attempt = map.attempt(steps)
+    if not attempt.refusals.is_empty() { return none }
+    map = attempt.next
     maps.push(map)
   }
 
@@ -43,8 +45,8 @@ fn Replies.is_one_history(self) -> Bool {
   maps = @history() else return false
   var true_replies = Set<Text>()
   for index, map in maps {
-    for (_, lines) in map.answers() {
-      _ = true_replies.add("OK {index + 1} {lines.size}\n{lines.join("\n")}\n")
+    for _, reply in map.replies(index + 1) {
+      if reply.starts_with("OK") { _ = true_replies.add("{reply}\n") }
     }
   }
 
@@ -58,7 +60,7 @@ with Env = FakeEnv {
   trusts_arguments: true,
 }
 
-fn proposal_line(steps: [Step]) -> Text { "{Model {}.attempt(steps).0}\n" }
+fn proposal_line(steps: [Step]) -> Text { "{Model {}.attempt(steps).line}\n" }
 
 // The first script sets up the map. A second later, each of the others sends its proposal, all at
 // the same moment, and a watcher asks about both blocks.

@@ -58,23 +58,18 @@ test "to protect a feeder that's in a block, a proposal has to take it out and m
 
 // Makes one proposal to both, and expects the same verdict and then the same answers.
 fn propose_to_both(edit registry: Registry, edit plain: Model, steps: [Step]) {
-  (line, outcome) = plain.attempt(steps)
+  attempt = plain.attempt(steps)
   var revision = registry.revision
-  reply = run(edit registry, line)
-  match outcome {
-    none => expect reply.starts_with("ERR ") and not reply.contains("out_of_tolerance")
-    some(next) if not next.breaches().is_empty() => expect next.breaches().has(reply)
-    some(next) => {
-      revision += 1
-      expect reply == "OK {revision}"
-      plain = next
-    }
+  reply = run(edit registry, attempt.line)
+  if attempt.refusals.is_empty() {
+    revision += 1
+    expect reply == "OK {revision}"
+    plain = attempt.next
+  } else {
+    expect attempt.refusals.has(reply)
   }
 
-  for (question, lines) in plain.answers() {
-    expect run(edit registry, question)
-      == "OK {revision} {lines.size}\n{lines.join("\n")}".trim_end()
-  }
+  for question, answer in plain.replies(revision) { expect run(edit registry, question) == answer }
 }
 
 test "the registry agrees with a plain model" (proposals: List<(Step, Step?, Step?)>) {
