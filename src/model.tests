@@ -4,7 +4,9 @@
 // With so few names, random edits often meet.
 pub type FeederName = f | g | h | i
 pub type BlockName = a | b
-pub type ProfileName = p | q
+pub type ProfileName = p | q | r | s
+
+// These count in the model's `unit`, so totals often land just on or just past a limit.
 pub type Power = Int where -1 <= it <= 4
 pub type Band = Int where 0 <= it <= 6
 
@@ -26,6 +28,7 @@ pub type Step =
 pub data ModelBlock { target: Int, tolerance: Int, feeders: Set<FeederName> }
 
 pub data Model {
+  unit: Int = 1000,  // in kilowatts
   profiles: List<ProfileName> = [],
   feeders: Set<FeederName> = Set(),
   protected: Set<FeederName> = Set(),
@@ -64,19 +67,27 @@ pub fn Model.attempt(self, steps: [Step]) -> Attempt {
   Attempt { line: edits.join("; "), refusals, next }
 }
 
-// A new feeder's or profile's loads differ by one from each other, so that a mix-up shows.
+// A new feeder's loads all differ, and so do those of neighboring feeders, so that a mix-up shows.
 fn load_for(power: Power, feeder: FeederName, profile: ProfileName) -> Int {
-  power + (Int(feeder) + Int(profile)) % 2
+  power + (Int(feeder) + Int(profile)) % 2 + Int(profile) / 2 * 2
+}
+
+// Writes that many units as megawatts, such as 0.25.
+fn Model.mw(self, units: Int) -> Text {
+  kilowatts = (units * @unit).abs()
+  var digits = "{kilowatts / 1000}.{(kilowatts % 1000).zero_pad(3)}"
+  while digits.ends_with("0") { _ = digits.pop() }
+  "{if units < 0 { "-" } else { "" }}{digits.trim_suffix(".")}"
 }
 
 fn Model.spell(self, step: Step) -> Text {
   match step {
-    :profile(name, power) => spell_profile(name, power, @feeders.keys())
-    :feeder(name, power) => spell_feeder(name, power, @profiles)
-    :profile_for(name, feeders) => spell_profile(name, 0, feeders.keys())
-    :feeder_for(name, profiles) => spell_feeder(name, 0, profiles.keys())
-    :load(feeder, profile, power) => "LOAD {feeder.name} {profile.name} {power}"
-    :block(name, target, tolerance) => "BLOCK {name.name} {target} {tolerance}"
+    :profile(name, power) => @spell_profile(name, power, @feeders.keys())
+    :feeder(name, power) => @spell_feeder(name, power, @profiles)
+    :profile_for(name, feeders) => @spell_profile(name, 0, feeders.keys())
+    :feeder_for(name, profiles) => @spell_feeder(name, 0, profiles.keys())
+    :load(feeder, profile, power) => "LOAD {feeder.name} {profile.name} {@mw(power)}"
+    :block(name, target, tolerance) => "BLOCK {name.name} {@mw(target)} {@mw(tolerance)}"
     :move(feeder, from, to) => "MOVE {feeder.name} {from?.name else "-"} {to?.name else "-"}"
     :protect(feeder) => "PROTECT {feeder.name}"
     :unprotect(feeder) => "UNPROTECT {feeder.name}"
@@ -86,13 +97,13 @@ fn Model.spell(self, step: Step) -> Text {
   }
 }
 
-fn spell_profile(name: ProfileName, power: Power, feeders: [FeederName]) -> Text {
-  loads = feeders.map(feeder => "{feeder.name}={load_for(power, feeder, name)}")
+fn Model.spell_profile(self, name: ProfileName, power: Power, feeders: [FeederName]) -> Text {
+  loads = feeders.map(feeder => "{feeder.name}={@mw(load_for(power, feeder, name))}")
   "PROFILE {name.name} {loads.join(" ")}"
 }
 
-fn spell_feeder(name: FeederName, power: Power, profiles: [ProfileName]) -> Text {
-  loads = profiles.map(profile => "{profile.name}={load_for(power, name, profile)}")
+fn Model.spell_feeder(self, name: FeederName, power: Power, profiles: [ProfileName]) -> Text {
+  loads = profiles.map(profile => "{profile.name}={@mw(load_for(power, name, profile))}")
   "FEEDER {name.name} {loads.join(" ")}"
 }
 
@@ -207,8 +218,8 @@ pub fn Model.breaches(self) -> List<Text> {
     for profile in @profiles {
       total = @sheds(block, profile)
       if (total - block.target).abs() <= block.tolerance { continue }
-      band = "{block.target - block.tolerance} {block.target + block.tolerance}"
-      breaches.push("ERR out_of_tolerance {name.name} {profile.name} {total} {band}")
+      band = "{@mw(block.target - block.tolerance)} {@mw(block.target + block.tolerance)}"
+      breaches.push("ERR out_of_tolerance {name.name} {profile.name} {@mw(total)} {band}")
     }
   }
 
@@ -238,15 +249,15 @@ fn Model.answers(self) -> List<(Text, List<Text>)> {
   var answers = List<(Text, List<Text>)>(), feeder_list = List<Text>(), block_list = List<Text>()
   for feeder in FeederName.all.filter(name => @feeders.has(name)) {
     feeder_list.append(@places(feeder).map(place => "{feeder.name} {place}"))
-    loads = @profiles.map(profile => "load {profile.name} {@loads[(feeder, profile)]}")
+    loads = @profiles.map(profile => "load {profile.name} {@mw(@loads[(feeder, profile)])}")
     answers.push(("SHOW FEEDER {feeder.name}", @places(feeder) + loads))
   }
 
   for name in BlockName.all {
     block = @blocks.get(name) else continue
-    var lines: List<Text> = ["target {block.target} tolerance {block.tolerance}"]
+    var lines: List<Text> = ["target {@mw(block.target)} tolerance {@mw(block.tolerance)}"]
     block_list.push("{name.name} {lines[0]}")
-    lines.append(@profiles.map(profile => "sheds {profile.name} {@sheds(block, profile)}"))
+    lines.append(@profiles.map(profile => "sheds {profile.name} {@mw(@sheds(block, profile))}"))
     lines.append(block.feeders.map(feeder => "feeder {feeder.name}").sorted())
     answers.push(("SHOW BLOCK {name.name}", lines))
   }

@@ -1,5 +1,5 @@
 import ./helpers { grid, refusal_of, registry_with, run }
-import ./model { BlockName, FeederName, Model, Step, opening }
+import ./model { BlockName, FeederName, Model, ProfileName, Step, opening }
 
 test "a swap is accepted although each half of it would be refused" {
   var registry = registry_with(grid)
@@ -72,11 +72,27 @@ fn propose_to_both(edit registry: Registry, edit plain: Model, steps: [Step]) {
   for question, answer in plain.replies(revision) { expect run(edit registry, question) == answer }
 }
 
-test "the registry agrees with a plain model" (proposals: List<(Step, Step?, Step?)>) {
-  var registry = Registry.new(), plain = Model {}
-  propose_to_both(edit registry, edit plain, opening)
+// Returns a registry and a model that agree on the opening and a third profile.
+fn both_opened(unit: Int) -> (Registry, Model) {
+  var registry = Registry.new(), plain = Model { unit }
+  propose_to_both(edit registry, edit plain, opening + [:profile(:r, -1)])
   expect registry.revision == 1
+  (registry, plain)
+}
 
+// The largest unit takes a load to just under the limit, and a total beyond it.
+table Scale | kilowatts: Int {
+  kilowatt  | 1
+  fraction  | 335
+  megawatt  | 1000
+  largest   | 142_857_142
+}
+
+test "the registry agrees with a plain model" (
+  scale: Scale,
+  proposals: List<(Step, Step?, Step?)>,
+) {
+  var (registry, plain) = both_opened(scale.kilowatts)
   for (first, second, third) in proposals {
     steps = [some(first), second, third].filter_map(step => step)
     propose_to_both(edit registry, edit plain, steps)
@@ -95,6 +111,29 @@ test "every pair of moves gets the model's verdict" {
 
   for first in moves {
     for second in moves {
+      var real = copy registry, modeled = copy plain
+      propose_to_both(edit real, edit modeled, [first, second])
+    }
+  }
+}
+
+// Random edits are mostly refused, so this makes sure that each kind follows each other kind.
+test "every pair of edits of any kinds gets the model's verdict" {
+  (registry, plain) = both_opened(Scale.fraction.kilowatts)
+  var steps: List<Step> = [:block(:a, 3, 3), :block(:b, 0, 0), :remove_block(:a), :remove_block(:b)]
+  steps.append([:move(:f, :a, none), :move(:g, :b, :a), :move(:h, none, :a), :move(:i, none, :b)])
+  for feeder in [FeederName.f, :h, :i] {
+    steps.append([:feeder(feeder, 0), :protect(feeder), :unprotect(feeder), :remove_feeder(feeder)])
+  }
+
+  for profile in ProfileName.all {
+    steps.append([:profile(profile, -1), :load(:f, profile, 3), :remove_profile(profile)])
+  }
+
+  steps.append([:profile_for(:s, Set.of([:f, :g, :i])), :feeder_for(:h, Set.of([:r, :p]))])
+
+  for first in steps {
+    for second in steps {
       var real = copy registry, modeled = copy plain
       propose_to_both(edit real, edit modeled, [first, second])
     }
