@@ -1,0 +1,78 @@
+// When the server ends a connection, and what it says then.
+import server/scenarios { wait, write_bytes }
+import ./scenes { send, with_server }
+
+with scenarios
+
+// Sends nothing, so it doesn't keep the connection alive.
+fn is_closed(connection: Str) -> Bool {
+  reply = write_bytes(connection, "", 100ms)
+  expect reply.bytes() == ""
+  reply.is_closed()
+}
+
+test "a connection is closed after an hour of silence, and no sooner" {
+  with_server(() => {
+    if each(true, false) {
+      expect send("ann", "PROFILE a") == "OK 1"
+    } else {
+      expect not is_closed("ann")  // She connects, and never says anything.
+    }
+
+    wait(59m + 50s, jumps: 10)
+    expect not is_closed("ann")
+    wait(20s)
+    expect is_closed("ann")
+  })
+}
+
+test "each request starts the hour again" {
+  with_server(() => {
+    expect send("ann", "PROFILE a") == "OK 1"
+    wait(40m, jumps: 10)
+    expect send("ann", "PROFILE b") == "OK 2"
+    wait(59m, jumps: 10)
+    expect not is_closed("ann")
+    wait(2m)
+    expect is_closed("ann")
+  })
+}
+
+// Sends the start of a line, and then a space each minute, until ten seconds of its five minutes
+// are left.
+fn trickle(connection: Str, start_of_line: Str) {
+  expect write_bytes(connection, start_of_line, 50s).bytes() == ""
+  for _ in 0..4 {
+    reply = write_bytes(connection, " ", 1m)
+    expect reply.bytes() == "" and not reply.is_closed()
+  }
+}
+
+test "a line has five minutes from its first byte, however long the planner thought before it" {
+  with_server(() => {
+    expect send("ann", "PROFILE a") == "OK 1"
+    wait(58m, jumps: 10)
+    trickle("ann", "PROFILE b")
+    expect send("ann", "") == "OK 2"
+  })
+}
+
+test "a line that takes over five minutes closes the connection, and isn't run" {
+  with_server(() => {
+    trickle("ann", "PROFILE a")
+    wait(20s)
+    expect is_closed("ann")
+    expect send("bo", "LIST PROFILES") == "OK 0 0"
+  })
+}
+
+test "a line that arrives behind another has five minutes too" {
+  with_server(() => {
+    expect write_bytes("ann", "PROFILE a\nPROFILE b", 1s).bytes() == "OK 1\n"
+    wait(4m + 50s)
+    expect not is_closed("ann")
+    wait(20s)
+    expect is_closed("ann")
+    expect send("bo", "LIST PROFILES") == "OK 1 1\na"
+  })
+}
