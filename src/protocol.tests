@@ -1,5 +1,6 @@
 test "a load is exact to the kilowatt, and is never rounded or clamped" {
   expect parse_load("0.001") == 0.001 and parse_load("-1000000") == -1_000_000
+  expect parse_load("+1.5e3") == 1500 and parse_load("1.0000") == 1 and parse_load(".5") == 0.5
   word = each("0.0001", "1000000.001", "-1000000.001", "1e30", "1,5", "NaN", "-", "")
   expect parse_load(word) is none
 }
@@ -32,4 +33,8 @@ test "the quota of edits can be reached but not passed" {
   line = "PROTECT a" + ";PROTECT a".repeat(49_999)
   expect parse(line) is :propose(proposal) and proposal.edits.size == 50_000
   expect parse("{line};PROTECT a") fails :too_many_edits
+}
+
+test "a line that isn't UTF-8 isn't a command, whatever it starts with" {
+  expect parse(concat(["PROFILE p; PROFILE ", [u8(0xff)]])) fails :not_a_command
 }

@@ -1,5 +1,5 @@
 // When the server ends a connection, and what it says then.
-import server/scenarios { wait, write_bytes }
+import server/scenarios { checkpoint, wait, write_bytes, write_bytes_until }
 import ./scenes { send, with_server }
 
 with scenarios
@@ -74,5 +74,33 @@ test "a line that arrives behind another has five minutes too" {
     wait(20s)
     expect is_closed("ann")
     expect send("bo", "LIST PROFILES") == "OK 1 1\na"
+  })
+}
+
+test "a planner who stops reading holds nobody up, and is dropped after a minute" {
+  with_server(() => {
+    names = List.filled_by(1000, index => "FEEDER {"f".repeat(60)}{index}")
+    expect send("ann", names.join(";")) == "OK 1"
+
+    // These answers are more than the connection holds, so the last line waits behind them.
+    _ = write_bytes_until("ann", "LIST FEEDERS\n".repeat(10) + "PROFILE late\n", 0s, _ => true)
+    since = checkpoint()
+    expect send("bo", "REMOVE FEEDER {"f".repeat(60)}0") == "OK 2"
+    elapsed_ms = checkpoint().at - since.at
+    expect elapsed_ms < 1000
+
+    wait(70s)
+    expect write_bytes("ann", "", 1s).is_closed()
+    expect send("bo", "LIST PROFILES") == "OK 2 0"
+  })
+}
+
+// There's no sign-in, so this is all that stops a web page that a planner visits.
+test "what a browser posts to the port isn't run" {
+  with_server(() => {
+    request_line = each("POST / HTTP/1.1", "SHOW BLOCK HTTP/1.1")
+    reply = write_bytes("browser", "{request_line}\r\nHost: x\r\n\r\nPROFILE a\n", 1s)
+    expect reply.bytes() == "" and reply.is_closed()
+    expect send("ann", "LIST PROFILES") == "OK 0 0"
   })
 }

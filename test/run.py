@@ -1,7 +1,8 @@
 #!/usr/bin/env python3
-# Runs the built server on real sockets and a real disk: many planners and a kill, and then the
-# largest registry that the quotas allow. The test runner sets PROGRAM and PORT.
+# Runs the built server on real sockets and a real disk: many planners and a kill, a full server,
+# and then the largest registry that the quotas allow. The test runner sets PROGRAM and PORT.
 import os
+import resource
 import socket
 import subprocess
 import time
@@ -13,9 +14,12 @@ MAX_LINE = 4 << 20
 
 
 @contextmanager
-def server(folder):
+def server(folder, max_files=None):
+    def limit_files():
+        resource.setrlimit(resource.RLIMIT_NOFILE, (max_files, max_files))
+
     command = [PROGRAM, "--listen", f"127.0.0.1:{PORT}", "--data", folder]
-    process = subprocess.Popen(command, stdout=subprocess.PIPE)
+    process = subprocess.Popen(command, stdout=subprocess.PIPE, preexec_fn=limit_files if max_files else None)
     try:
         assert process.stdout.readline().startswith(b"listening"), "the server didn't start"
         yield process
@@ -32,6 +36,13 @@ class Planner:
     def send(self, line):
         self.socket.sendall(f"{line}\n".encode())
         return self.replies.readline().rstrip("\n")
+
+    def leave(self):
+        """Hangs up, and waits for the server to do the same."""
+        self.socket.shutdown(socket.SHUT_WR)
+        assert self.replies.read() == ""
+        self.replies.close()
+        self.socket.close()
 
     def accept(self, line):
         reply = self.send(line)
@@ -66,6 +77,30 @@ def many_planners():
 
     with server("busy"):  # The first was killed.
         assert Planner().ask("SHOW BLOCK a") == ["target 5 tolerance 5", "sheds peak 10"] + winners
+
+
+def full_server():
+    """With few file descriptors, planners connect until one is turned away."""
+    with server("full", max_files=128):
+        planners = []
+        while True:
+            newcomer = Planner()
+            reply = newcomer.send(f"PROFILE p{len(planners)}")
+            if reply != f"OK {len(planners) + 1}":
+                break
+            planners.append(newcomer)
+        assert reply == "ERR busy", reply
+        assert len(planners) >= 64, f"only {len(planners)} planners fitted"
+        newcomer.leave()
+
+        # Its proposal wasn't run, and nobody lost their place to it.
+        profiles = [f"p{i}" for i in range(len(planners))]
+        for planner in planners:
+            assert planner.ask("LIST PROFILES") == profiles
+
+        for planner in planners:
+            planner.leave()
+        assert Planner().accept("PROFILE late") == len(planners) + 1
 
 
 def largest_registry():
@@ -117,4 +152,5 @@ def largest_registry():
 
 
 many_planners()
+full_server()
 largest_registry()
