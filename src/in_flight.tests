@@ -1,6 +1,6 @@
 // Crashes, power failures and bad disks, while several planners are waiting for their replies.
 import tasks
-import server/scenarios { power_loss, set_disk_fault, start, wait }
+import server/scenarios { DiskFault, power_loss, set_disk_fault, start, wait }
 import ./model { Model, Step, opening }
 import ./scenes { send, with_server }
 
@@ -116,12 +116,13 @@ test "whatever fails while several planners wait, all that they were told stays 
   })
 }
 
-// The first proposal is being synced as the rest arrive, and the power fails before, between or
-// after their syncs.
-test "on a slow disk, nobody is shown a map that a power failure then undoes" {
+// The first proposal isn't synced yet when the rest arrive, and the power fails at various times
+// after that. A slow sync holds up the whole server, so it takes a failing one to let a question
+// by.
+test "while syncs are slow or fail, nobody is shown a map that a power failure then undoes" {
   with_server(() => {
     open_registry()
-    set_disk_fault(:slow(1s))
+    set_disk_fault(each(DiskFault.slow(1s), :error))
     cut_after = each(500ms, 1500ms, 2500ms)
     (heard, _) = tasks.all(
       () => send_everything(100ms),
