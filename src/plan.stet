@@ -281,6 +281,13 @@ fn Plan.check_place(self, name: Name, expected: Place) fails Refusal {
 // ## Removals
 
 fn Plan.remove_profile(edit self, name: Name) fails Refusal {
+  spec step = Edit.remove_profile(name)
+  claim succeeds == can_make(old self, step)
+  claim if succeeds { is_effect(old self, step, self) }
+  claim if fails reason {
+    is_cause(old self, step, reason) and identical(self, old self)
+  }
+
   index = @profile_index(name)
   _ = @profiles.remove(index)
   for _, edit feeder in @feeders { _ = feeder.loads.remove(index) }
