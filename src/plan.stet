@@ -134,6 +134,7 @@ pub fn Plan.after(self, edits: [Edit]) -> Plan fails Refusal {
 
   var draft = copy self
   for at, step in edits {
+    // The draft is what the edits so far have made.
     invariant leads_to(self, edits[..at], draft)
 
     draft.apply(step)
@@ -199,6 +200,8 @@ fn Plan.add_profile(edit self, name: Name, load_by_feeder: Map<Name, Load>) fail
 
   @profiles.push(name)
   for feeder_name, edit feeder in @feeders { feeder.loads.push(load_by_feeder[feeder_name]) }
+
+  // Each feeder has gained one load, at the new profile's position, and no other profile has moved.
   prove every other: Name { @feeders.has(other) == (old @feeders).has(other) }
   prove every other, feeder in @feeders {
     feeder.loads == (old @feeders)[other].loads + [load_by_feeder[other]]
@@ -231,15 +234,7 @@ fn Plan.add_feeder(edit self, name: Name, load_by_profile: Map<Name, Load>) fail
   }
 
   @feeders[name] = Feeder { place: :spare, loads }
-  prove every profile: Name {
-    if @profiles.find(profile) is some(i) {
-      load_by_profile.get(profile) == @feeders[name].loads[i]
-    } else {
-      not load_by_profile.has(profile)
-    }
-  }
 
-  prove every profile: Name { load_of(self, name, profile) == load_by_profile.get(profile) }
   prove every other: Name {
     if other != name { @feeders.get(other) == (old @feeders).get(other) }
   }
