@@ -78,31 +78,49 @@ A **question** is answered by `OK revision count`, and then that many lines. A *
 | `bad_edit position`, `bad_query` | The line is malformed. The first edit is at position 1 |
 | `unavailable` | The server is short of disk or memory, or is stopping. Try again later |
 | `outcome_unknown` | The proposal may have been saved. Look at the map, as you should if no reply comes |
-| `not_a_command`, `too_long`, `busy` | The first word is unknown, the line is over 4 MiB, or the server is full. The connection is then closed |
+| `not_a_command`, `too_long`, `busy` | The first word is unknown or the line isn't UTF-8, the line is over 4 MiB, or the server has no room for the connection or no memory for its line. The connection is then closed |
 
 Apart from `outcome_unknown`, an error means that nothing changed.
 
 ## What's proved
 
-These are proved of the rules in src/plan.stet, src/shedding.stet and src/registry.stet.
+These are proved for every map and every proposal, from the parsed proposal to its verdict and the
+new map in memory. src/meaning.stet says what each edit means, and src/shedding.stet has the tolerance.
 - After every accepted proposal, each block is within its tolerance under every profile. That's checked
-  on every proposal, and the check is proved to match the exact sum of the block's loads.
-- If a proposal's edits can all be made, it's accepted exactly when the map that they make is within
-  tolerance. If that map isn't, the refusal names a block and profile that break, with the true total.
-- A refused proposal changes nothing.
+  on every proposal, and the check is proved to match the exact sum of the loads that the block's
+  feeders have under that profile's name.
+- A proposal is accepted exactly when each of its edits can be made in turn, within the quotas of
+  feeders, blocks and profiles, and the map that they make is within tolerance. So a MOVE with the
+  wrong `from` is refused, and so is a registration with a load missing or left over.
+- An accepted proposal makes every edit, in order, and adds one to the revision. Each edit records
+  just the place, loads, target or tolerance that it gives, and a new feeder starts spare. So no PROTECT
+  or MOVE is lost, though a later edit may undo it.
+- A proposal changes only what it names. Every other place, load, target and tolerance stays as it
+  was, and each load stays with its own profile as others are added or removed.
+- A refused proposal changes nothing, and the refusal is true. It gives a real reason why the first
+  impossible edit can't be made, or else a block and profile that break, with the true total.
 - A protected feeder stays protected unless a proposal unprotects that very feeder. Each feeder has one
   place, so by its type it can't be in two blocks, or be both protected and in a block.
-- A feeder keeps its place unless an edit moves, protects, unprotects or removes it, and a move that's
-  made puts it where it was sent.
-- Every feeder has a load under every profile, and none is in a block that doesn't exist.
+- Every feeder has a load under every profile, no profile is listed twice, and no feeder is in a block
+  that doesn't exist. These and the tolerances are also checked whenever a snapshot is loaded.
+
+The proofs stop there. They don't say that a line is parsed into the right edits, or that a reply is
+worded rightly, and they don't cover the network, the disk or running out of memory.
 
 ## What's only tested
 
-- Which edits can be made, that they record the loads and targets they're given, and the wording of
-  replies. These are compared with a plain model, and parsing has examples too.
+- Parsing, the answers to questions and the wording of replies. Generated proposals, and their
+  refusals, are compared with a plain model, to the kilowatt and under up to four profiles. Malformed
+  lines and `too_many` have examples instead.
 - That acknowledged changes survive kills, power failures and bad disks, and that no proposal is half
-  saved. Those run in simulation, and test/run.py also kills the built server.
+  saved. Those run in simulation, with one planner and with several waiting at once, and test/run.py
+  also kills the built server.
+- That no answer or refusal shows a map that a power failure then undoes. The engine documents one
+  exception, which isn't tested: a sync fails, the server crashes, and it restarts on a full disk.
 - That planners who work at once see one history, in which every map is within tolerance.
+- When a connection is closed: after silence, a slow line, unread replies or a browser's request, in
+  simulation, and with `too_long` or `busy`, on the built server. That's `busy` for too many
+  connections. No test runs the server short of memory with a long line.
 
 Each proposal copies and checks the whole map, while other requests wait. With every quota full, that
-takes about 0.1 s.
+takes about 0.1 s, and a line of tens of thousands of edits can take seconds.
