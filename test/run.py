@@ -1,8 +1,10 @@
 #!/usr/bin/env python3
 # Runs the built server on real sockets and a real disk: many planners and a kill, a full server,
-# and then the largest registry that the quotas allow. The test runner sets PROGRAM and PORT.
+# one with a memory limit, and then the largest registry that the quotas allow. The test runner sets
+# PROGRAM and PORT.
 import os
 import resource
+import signal
 import socket
 import subprocess
 import time
@@ -14,12 +16,15 @@ MAX_LINE = 4 << 20
 
 
 @contextmanager
-def server(folder, max_files=None):
+def server(folder, max_files=None, memory=None):
     def limit_files():
         resource.setrlimit(resource.RLIMIT_NOFILE, (max_files, max_files))
 
     command = [PROGRAM, "--listen", f"127.0.0.1:{PORT}", "--data", folder]
-    process = subprocess.Popen(command, stdout=subprocess.PIPE, preexec_fn=limit_files if max_files else None)
+    settings = {**os.environ, "STET_MEMORY": memory} if memory else None
+    process = subprocess.Popen(
+        command, stdout=subprocess.PIPE, env=settings, preexec_fn=limit_files if max_files else None
+    )
     try:
         assert process.stdout.readline().startswith(b"listening"), "the server didn't start"
         yield process
@@ -103,6 +108,28 @@ def full_server():
         assert Planner().accept("PROFILE late") == len(planners) + 1
 
 
+def send_and_finish(process, lines):
+    """Planners send a line each and close their sending side, as `nc -N` does. The server is paused
+    meanwhile, so that the lines all arrive together. Returns the whole of each reply."""
+    planners = [Planner() for _ in lines]
+    for planner in planners:
+        planner.ask("LIST PROFILES")  # The server has now accepted this connection.
+    process.send_signal(signal.SIGSTOP)
+    for planner, line in zip(planners, lines):
+        planner.socket.sendall(f"{line}\n".encode())
+        planner.socket.shutdown(socket.SHUT_WR)
+    process.send_signal(signal.SIGCONT)
+    return [planner.replies.read() for planner in planners]
+
+
+def one_shot_planners():
+    """20 planners each change a load, on a server that has plenty of memory for them."""
+    with server("one-shot", memory="256M") as process:
+        Planner().accept(";".join(["PROFILE peak"] + [f"FEEDER f{i} peak=1" for i in range(2_000)]))
+        replies = send_and_finish(process, [f"LOAD f{i} peak 2" for i in range(20)])
+        assert set(replies) == {f"OK {revision}\n" for revision in range(2, 22)}, replies
+
+
 def largest_registry():
     """20,000 feeders in 500 blocks under 300 profiles, with the longest names."""
     feeders = [f"{i:f>64}" for i in range(20_000)]
@@ -153,4 +180,5 @@ def largest_registry():
 
 many_planners()
 full_server()
+one_shot_planners()
 largest_registry()
