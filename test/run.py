@@ -130,6 +130,33 @@ def one_shot_planners():
         assert set(replies) == {f"OK {revision}\n" for revision in range(2, 22)}, replies
 
 
+def memory_to_spare():
+    """While there's memory for them, requests of every kind and length get the replies that a server
+    with no limit would give to one planner. Each # stands for a planner's number."""
+    requests = [
+        "LIST PROFILES", "LIST BLOCKS", "LIST FEEDERS", "SHOW BLOCK a", "SHOW FEEDER f0", "SHOW BLOCK none",
+        "FEEDER new# peak=1", "LOAD new# peak 2", "BLOCK b# 0 5", "MOVE new# - b#", "MOVE new# b# -",
+        "PROTECT new#", "UNPROTECT new#", "REMOVE FEEDER new#", "REMOVE BLOCK b#", "PROFILE night",
+        "REMOVE PROFILE night", "MOVE f0 a -", "LIST", "LOAD", ";".join(["MOVE f0 a a"] * 500),
+    ]
+
+    def replies_from(folder, feeder_count, memory, send):
+        feeders = [f"FEEDER f{i} peak=1; MOVE f{i} - a" for i in range(feeder_count)]
+        with server(folder, memory=memory) as process:
+            Planner().accept(";".join(["PROFILE peak", f"BLOCK a {feeder_count} 0"] + feeders))
+            bursts = [[request.replace("#", str(i)) for i in range(50)] for request in requests]
+            return [sorted(send(process, lines)) for lines in bursts]
+
+    def one_at_a_time(process, lines):
+        return [send_and_finish(process, [line])[0] for line in lines]
+
+    for count in [1, 3_000]:
+        expected = replies_from(f"unlimited-{count}", count, None, one_at_a_time)
+        limited = replies_from(f"limited-{count}", count, "128M", send_and_finish)
+        for request, wanted, got in zip(requests, expected, limited):
+            assert got == wanted, f"{request[:30]} with {count} feeders gave {got[0][:30]!r}"
+
+
 def largest_registry():
     """20,000 feeders in 500 blocks under 300 profiles, with the longest names."""
     feeders = [f"{i:f>64}" for i in range(20_000)]
@@ -181,4 +208,5 @@ def largest_registry():
 many_planners()
 full_server()
 one_shot_planners()
+memory_to_spare()
 largest_registry()
