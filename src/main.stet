@@ -33,7 +33,7 @@ fn serve(address: net.Address, folder: Path) {
       folder,
       Registry.new,
       execute: (edit state, proposal) => state.propose(proposal),
-      look_up: queries.reply,
+      look_up: queries.answer,
       serve: () => listen(address),
     )
   }

@@ -7,15 +7,25 @@ import ./values { Name, format }
 
 pub type Query = list_profiles | list_feeders | list_blocks | show_feeder(Name) | show_block(Name)
 
+// `room` is the size of the longest reply that the planner's connection has memory for.
+pub data Question { query: Query, room: Int }
+
+pub type Answer = reply(Text) | needs_room(Size)
+
+pub fn answer(registry: Registry, question: Question) -> Answer {
+  text = reply(registry, question.query)
+  if text.size <= question.room { :reply(text) } else { :needs_room(text.size) }
+}
+
 // Returns the whole reply. Unless it's refused, that's `OK revision count` and that many lines.
 pub fn reply(registry: Registry, query: Query) -> Text {
-  lines = answer(registry.plan, query) catch reason { return "ERR {reason.words()}\n" }
+  lines = reply_lines(registry.plan, query) catch reason { return "ERR {reason.words()}\n" }
   var text = "OK {registry.revision} {lines.size}\n"
   for line in lines { text.add("{line}\n") }
   text
 }
 
-fn answer(plan: Plan, query: Query) -> List<Text> fails Refusal {
+fn reply_lines(plan: Plan, query: Query) -> List<Text> fails Refusal {
   match query {
     :list_profiles => plan.profiles.map(name => "{name}")
     :list_feeders => plan.feeders.map((name, feeder) => "{name} {feeder.place.words()}").sorted()

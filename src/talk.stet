@@ -6,17 +6,21 @@ import tasks
 import server/listener
 import server/state_machine
 import ./protocol { BadLine, max_line_size }
-import ./queries { Query }
+import ./queries { Answer, Query, Question }
 import ./refusal { Refusal }
 import ./registry { Proposal, Registry, Revision }
 
-pub shared port Engine = state_machine.Machine<Registry, Proposal, Query, Revision, Refusal, Text>
+pub shared port Engine =
+  state_machine.Machine<Registry, Proposal, Question, Revision, Refusal, Answer>
 
 // Parsing a line takes up to this many bytes of memory for each byte in it.
 const parsing_overhead = 48
 
-// Building the longest answer, which lists every feeder, takes up to this much memory.
-const answer_memory = 12 << 20
+// A reply takes up to this many bytes of memory for each byte in it, until it has been sent.
+const reply_overhead = 3
+
+// A reply of up to this size is too small to need any memory reserved.
+const short_reply_size = 16 << 10
 
 pub const options: listener.Options = listener.Options {
   idle_timeout: 1h,  // Planners think between requests.
@@ -32,9 +36,10 @@ pub fn handle_connection(edit connection: listener.Connection) {
     line = connection.read_line(max_line_size)
     if line.trim().is_empty() { continue }
 
-    connection.reserve_memory(parsing_overhead * line.size + answer_memory)
-    reply = respond(line) catch e {
+    connection.reserve_memory(parsing_overhead * line.size)
+    reply = respond(edit connection, line) catch e {
       match e {
+        listener.EndReason(reason) => fail reason
         // The client may be speaking another protocol, so its later lines mustn't be run.
         BadLine(:not_a_command) => return connection.send("ERR not_a_command\n")
         BadLine(:bad_edit(position)) => "ERR bad_edit {position}\n"
@@ -53,10 +58,25 @@ pub fn handle_connection(edit connection: listener.Connection) {
   }
 }
 
-fn respond(line: [u8]) -> Text {
+fn respond(edit connection: listener.Connection, line: [u8]) -> Text {
   match protocol.parse(line) {
     :propose(proposal) => "OK {state_machine.execute(Engine, proposal)}\n"
-    :ask(query) => state_machine.look_up(Engine, query)
+    :ask(query) => ask(edit connection, query)
+  }
+}
+
+// Only the engine knows how long a reply is, so a long one is asked for again once there's memory
+// for it. Reserving for the longest every time would turn planners away with memory to spare.
+fn ask(edit connection: listener.Connection, query: Query) -> Text {
+  var room = short_reply_size
+  loop {
+    match state_machine.look_up(Engine, Question { query, room }) {
+      :reply(text) => return text
+      :needs_room(size) => {
+        room = size + size / 4  // The map may grow meanwhile.
+        connection.reserve_memory(reply_overhead * room)
+      }
+    }
   }
 }
 

@@ -1,8 +1,26 @@
-// When the server ends a connection, and what it says then.
+// Long replies, and when the server ends a connection and what it says then.
+import tasks
 import server/scenarios { checkpoint, wait, write_bytes, write_bytes_until }
 import ./scenes { send, with_server }
 
 with scenarios
+
+test "a long reply shows one whole map, even if the map grows while it's being asked for" {
+  feeders = List.filled_by(340, index => "{"f".repeat(60)}{index.zero_pad(3)}")
+  edits = feeders.map(name => "FEEDER {name}; MOVE {name} - a")
+  lines = feeders.map(name => "feeder {name}")
+  with_server(() => {
+    expect send("ann", "BLOCK a 0 0; {edits[..240].join(";")}") == "OK 1"
+    (shown, verdict) = simulate(
+      only: [],
+      () => tasks.all(() => send("ann", "SHOW BLOCK a"), () => send("bo", edits[240..].join(";"))),
+    )
+
+    expect verdict == "OK 2"
+    expect shown == "OK 1 241\ntarget 0 tolerance 0\n{lines[..240].join("\n")}"
+      or shown == "OK 2 341\ntarget 0 tolerance 0\n{lines.join("\n")}"
+  })
+}
 
 // Sends nothing, so it doesn't keep the connection alive.
 fn is_closed(connection: Str) -> Bool {

@@ -108,18 +108,23 @@ def full_server():
         assert Planner().accept("PROFILE late") == len(planners) + 1
 
 
-def send_and_finish(process, lines):
-    """Planners send a line each and close their sending side, as `nc -N` does. The server is paused
-    meanwhile, so that the lines all arrive together. Returns the whole of each reply."""
+def send_together(process, lines, finish):
+    """Returns a planner for each line, who has sent it while the server was paused."""
     planners = [Planner() for _ in lines]
     for planner in planners:
         planner.ask("LIST PROFILES")  # The server has now accepted this connection.
     process.send_signal(signal.SIGSTOP)
     for planner, line in zip(planners, lines):
         planner.socket.sendall(f"{line}\n".encode())
-        planner.socket.shutdown(socket.SHUT_WR)
+        if finish:
+            planner.socket.shutdown(socket.SHUT_WR)
     process.send_signal(signal.SIGCONT)
-    return [planner.replies.read() for planner in planners]
+    return planners
+
+
+def send_and_finish(process, lines):
+    """Planners send a line each and close their sending side, as `nc -N` does. Returns their replies."""
+    return [planner.replies.read() for planner in send_together(process, lines, finish=True)]
 
 
 def one_shot_planners():
@@ -203,6 +208,17 @@ def largest_registry():
 
     with timed("start from a snapshot and read"), server("large"):
         expect_whole(Planner())
+
+    def read_listing(planner):
+        assert planner.replies.readline().startswith("OK ")
+        return len(planner.replies.read(listing_size))
+
+    # Together these replies are larger than the memory limit, so they have to take turns.
+    listing_size = 20_000 * len(f"{feeders[0]} block {blocks[0]}\n")
+    with timed("100 planners list every feeder"), server("large", memory="256M") as process:
+        planners = send_together(process, ["LIST FEEDERS"] * 100, finish=False)
+        with ThreadPoolExecutor(100) as pool:
+            assert list(pool.map(read_listing, planners)) == [listing_size] * 100
 
 
 many_planners()
