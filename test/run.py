@@ -1,7 +1,7 @@
 #!/usr/bin/env python3
 # Runs the built server on real sockets and a real disk: many planners and a kill, a full server,
-# one with a memory limit, and then the largest registry that the quotas allow. The test runner sets
-# PROGRAM and PORT.
+# one with a memory limit, many blocks, and then the largest registry that the quotas allow. The test
+# runner sets PROGRAM and PORT.
 import os
 import resource
 import signal
@@ -162,6 +162,29 @@ def memory_to_spare():
             assert got == wanted, f"{request[:30]} with {count} feeders gave {got[0][:30]!r}"
 
 
+def best_times(block_count, lines):
+    """The shortest of ten times that each line takes, with 20,000 feeders in that many blocks."""
+    times = {line: [] for line in lines}
+    with server(f"blocks-{block_count}"):
+        planner = Planner()
+        blocks = [f"BLOCK b{i} 0 20000" for i in range(block_count)]
+        feeders = [f"FEEDER f{i} peak=1; MOVE f{i} - b{i % block_count}" for i in range(20_000)]
+        planner.accept(";".join(["PROFILE peak"] + blocks + feeders))
+        for line in lines * 10:
+            start = time.monotonic()
+            planner.accept(line)
+            times[line].append(time.monotonic() - start)
+    return {line: min(samples) for line, samples in times.items()}
+
+
+def many_blocks():
+    """The same feeders take about as long to check in 500 blocks as in 18."""
+    lines = ["LOAD f0 peak 2"]
+    few, many = best_times(18, lines), best_times(500, lines)
+    for line in lines:
+        assert many[line] < 3 * few[line] + 0.005, f"{line[:40]} took {many[line]:.3f} s, up from {few[line]:.3f}"
+
+
 def largest_registry():
     """20,000 feeders in 500 blocks under 300 profiles, with the longest names."""
     feeders = [f"{i:f>64}" for i in range(20_000)]
@@ -225,4 +248,5 @@ many_planners()
 full_server()
 one_shot_planners()
 memory_to_spare()
+many_blocks()
 largest_registry()
