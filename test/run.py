@@ -172,17 +172,23 @@ def best_times(block_count, lines):
         planner.accept(";".join(["PROFILE peak"] + blocks + feeders))
         for line in lines * 10:
             start = time.monotonic()
-            planner.accept(line)
+            send = planner.ask if line.startswith(("LIST", "SHOW")) else planner.accept
+            send(line)
             times[line].append(time.monotonic() - start)
     return {line: min(samples) for line, samples in times.items()}
 
 
 def many_blocks():
-    """The same feeders take about as long to check in 500 blocks as in 18."""
-    lines = ["LOAD f0 peak 2"]
-    few, many = best_times(18, lines), best_times(500, lines)
-    for line in lines:
-        assert many[line] < 3 * few[line] + 0.005, f"{line[:40]} took {many[line]:.3f} s, up from {few[line]:.3f}"
+    """Every kind of request takes about as long when the same feeders are in 499 blocks as in 18."""
+    night = "PROFILE night " + " ".join(f"f{i}=1" for i in range(20_000))
+    lines = [
+        "LIST PROFILES", "LIST BLOCKS", "LIST FEEDERS", "SHOW BLOCK b0", "SHOW FEEDER f0",
+        "LOAD f0 peak 2", "MOVE f0 b0 -", "PROTECT f0", "UNPROTECT f0", "REMOVE FEEDER f0",
+        "FEEDER f0 peak=1", "MOVE f0 - b0", "BLOCK empty 0 0", "REMOVE BLOCK empty", night, "REMOVE PROFILE night",
+    ]
+    few, many = best_times(18, lines), best_times(499, lines)
+    slower = [line[:20] for line in lines if many[line] > 3 * few[line] + 0.005]
+    assert not slower, f"these are over three times slower: {slower}"
 
 
 def largest_registry():
