@@ -2,7 +2,7 @@
 import ./meaning { load_of, place_of }
 import ./plan { Feeder, Plan }
 import ./refusal { Breach }
-import ./values { Megawatts, Name }
+import ./values { Load, Megawatts, Name }
 
 // ## The rule, as the spec gives it
 // These count in kilowatts, and share no code with the functions that they judge.
@@ -75,15 +75,67 @@ pub fn totals(plan: Plan, block: Name) -> List<Megawatts> {
   sums
 }
 
+// Returns every block's `totals` from one pass over the feeders, however many blocks there are.
+fn totals_by_block(plan: Plan) -> Map<Name, List<Megawatts>> {
+  claim every block, _ in plan.blocks { result.has(block) }
+  claim every _, sums in result { sums.size == plan.profiles.size }
+  claim every block, sums in result {
+    every profile in 0..sums.size { sums[profile].units == kilowatts_shed(plan, block, profile) }
+  }
+
+  var by_block = Map<Name, List<Megawatts>>()
+  for name, _ in plan.blocks {
+    invariant every block, _ in plan.blocks { _rest.has(block) or by_block.has(block) }
+    invariant every _, sums in by_block {
+      sums.size == plan.profiles.size and every total in sums { total.units == 0 }
+    }
+
+    by_block[name] = List.filled(plan.profiles.size, Megawatts(0))
+  }
+
+  for done in 0..plan.feeders.size {
+    invariant every block, _ in plan.blocks { by_block.has(block) }
+    invariant every _, sums in by_block { sums.size == plan.profiles.size }
+    invariant every block, sums in by_block {
+      every profile in 0..sums.size {
+        sums[profile].units
+          == plan.feeders.values()[..done].sum(feeder => share(feeder, block, profile))
+      }
+    }
+
+    // No total can overflow, since a load is at most a billion kilowatts.
+    invariant every _, sums in by_block {
+      every profile in 0..sums.size { sums[profile].units.abs() <= done * 1_000_000_000 }
+    }
+
+    feeder = plan.feeders.value_at(done)
+    if feeder.place is :block(name) { add_loads(edit by_block[name], feeder.loads) }
+  }
+
+  by_block
+}
+
+fn add_loads(edit sums: List<Megawatts>, loads: [Load]) {
+  require sums.size == loads.size
+  proved require every total in sums { total.units.abs() <= 1 << 60 }
+  claim sums.size == loads.size
+  claim every profile in 0..sums.size {
+    sums[profile].units == (old sums)[profile].units + loads[profile].units
+  }
+
+  for profile, load in loads { sums[profile] += load }
+}
+
 // Returns a block and profile that are out of tolerance, or none if there aren't any.
 pub fn find_breach(plan: Plan) -> Breach? {
   claim (result is none) == is_within_tolerance(plan)
   claim if result is some(breach) { has_breach(plan, breach) }
 
+  by_block = totals_by_block(plan)
   for name, block in plan.blocks {
     low = block.target - block.tolerance
     high = block.target + block.tolerance
-    for index, total in totals(plan, name) {
+    for index, total in by_block[name] {
       if total < low or total > high {
         return Breach { block: name, profile: plan.profiles[index], total, low, high }
       }
