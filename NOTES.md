@@ -10,6 +10,7 @@
 - **What does a refusal name when no tolerance is at fault,** as when a protected feeder is moved?
   No profile would have broken, so it names the feeder, block or profile that's the cause.
 - **Who may connect?** The spec has no sign-in, so anyone who can reach the port is a planner.
+- REVIEWS.md lists the other gaps that are the owner's to decide.
 
 ## Rules that must always hold
 1. Every block sheds its target, give or take its tolerance, under every profile.
@@ -34,5 +35,7 @@
 - Requests may be sent without waiting, and are answered in order. A refusal doesn't stop later ones.
 - A connection is closed after an hour of silence, or if one line takes five minutes to arrive.
   It's also closed if its replies back up and it reads none of them for a minute.
+- If there's no memory yet for a long line or a long answer, it waits for up to 30 s, and then gets
+  `busy`. A planner who has closed their sending side gets that at once. Short ones never wait.
 - A connection whose first line looks like an HTTP request is closed with no reply, so that a web page
   can't send edits. That includes `SHOW BLOCK HTTP/1.1`, though `HTTP/1.1` is a valid name.

@@ -12,6 +12,7 @@ no protected feeder is in a block. A change is on disk before it's acknowledged.
 There's no sign-in or encryption, so listen only where everyone is a planner. Once the folder has
 data, set `DATA_THERE=1`, and the server will refuse to start empty on a mistyped path. Stop it with
 SIGTERM before you upgrade, since a new build won't replay the log that a killed one left behind.
+Allow it 256 MB of memory if the quotas may fill, or it may be unable to save its state at SIGTERM.
 
 Connect with any line client, such as `nc 127.0.0.1 7000`, and send the lines marked `>`:
 
@@ -78,7 +79,7 @@ A **question** is answered by `OK revision count`, and then that many lines. A *
 | `bad_edit position`, `bad_query` | The line is malformed. The first edit is at position 1 |
 | `unavailable` | The server is short of disk or memory, or is stopping. Try again later |
 | `outcome_unknown` | The proposal may have been saved. Look at the map, as you should if no reply comes |
-| `not_a_command`, `too_long`, `busy` | The first word is unknown or the line isn't UTF-8, the line is over 4 MiB, or the server has no room for the connection or no memory for its line. The connection is then closed |
+| `not_a_command`, `too_long`, `busy` | The first word is unknown or the line isn't UTF-8, the line is over 4 MiB, or the server has no room for the connection or no memory for its line or its answer. The connection is then closed |
 
 Apart from `outcome_unknown`, an error means that nothing changed.
 
@@ -112,15 +113,19 @@ worded rightly, and they don't cover the network, the disk or running out of mem
 - Parsing, the answers to questions and the wording of replies. Generated proposals, and their
   refusals, are compared with a plain model, to the kilowatt and under up to four profiles. Malformed
   lines and `too_many` have examples instead.
-- That acknowledged changes survive kills, power failures and bad disks, and that no proposal is half
-  saved. Those run in simulation, with one planner and with several waiting at once, and test/run.py
-  also kills the built server.
+- That acknowledged changes survive kills, power failures and full or failing disks, and that no
+  proposal is half saved. Those run in simulation, with one planner and with several waiting at once,
+  and test/run.py also kills the built server. Damage to saved files is another matter: if a killed
+  server's log loses its end, the next start goes on without those changes, and only logs a warning.
 - That no answer or refusal shows a map that a power failure then undoes. The engine documents one
   exception, which isn't tested: a sync fails, the server crashes, and it restarts on a full disk.
 - That planners who work at once see one history, in which every map is within tolerance.
 - When a connection is closed: after silence, a slow line, unread replies or a browser's request, in
   simulation, and with `too_long` or `busy`, on the built server. That's `busy` for too many
-  connections. No test runs the server short of memory with a long line.
+  connections. No test gets `busy` for lack of memory.
+- That a memory limit changes no reply while there's memory to spare, and that no request is much
+  slower with the same feeders in more blocks.
 
 Each proposal copies and checks the whole map, while other requests wait. With every quota full, that
-takes about 0.1 s, and a line of tens of thousands of edits can take seconds.
+takes about 40 ms, so send a bulk update as a few long lines. A line that removes tens of thousands of
+blocks can take seconds.

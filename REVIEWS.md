@@ -8,11 +8,11 @@ waiting, memory limits from 32 MB to 1 GB, and data files that were cut short, c
 replaced while in use or reached through a link. No proposal got a wrong verdict, no answer had a wrong
 figure, and no kill or shutdown lost an acknowledged change.
 
-### Bugs found
+### Bugs found, both since fixed
 
 1. **Short requests are turned away as `busy`, by a server with plenty of memory.** Start with
-   `STET_MEMORY=256M`, and register 2,000 feeders. Have 20 planners each send one `LOAD`, and then close
-   their sending side, as `nc -N` does. All should get `OK`, since README.md keeps `busy` for a server
+   `STET_MEMORY=256M`, and register 2,000 feeders. Have 20 connected planners send a `LOAD` together and
+   close their sending side, as `nc -N` does. All should get `OK`, since README.md keeps `busy` for a server
    with no room for the connection or no memory for the line. Eleven got `ERR busy`. With 1 GB, 64 of 100
    did, and so did 28 of 100 who asked `SHOW BLOCK`.
 2. **A proposal takes ten times as long when the same feeders are in many blocks.** Register 20,000
@@ -26,12 +26,12 @@ figure, and no kill or shutdown lost an acknowledged change.
   at revision 33 and cut its log in half. It started at revision 10, without 23 protected feeders, and
   only said so on standard error. It can't tell that from a write that a power failure tore. Damage in
   the middle of the log, or anywhere in a snapshot, stops it with exit code 4. Is a second copy wanted?
-- **Every proposal copies and checks the whole map.** So 20,000 feeders take 20 s to register one line at
-  a time, and far longer under hundreds of profiles, where one line with all of their loads takes 0.1 s.
+- **Every proposal copies and checks the whole map.** So changing 20,000 loads one line at a time still
+  takes a minute under four profiles, and 12 minutes under 300, where one line with them all takes 0.1 s.
   Editing in place would cure that, but needs an undo for each edit, and new proofs.
 - **One line can hold everyone up for 4 s,** if it makes and removes a block 25,000 times. No real plan
   does that, and whoever can send it can also erase the map, since there's no sign-in.
-- **`BLOCK` and `LOAD` don't say what they replace,** as `MOVE` does. If two planners set the same target,
+- **`BLOCK` and `LOAD` don't say what they replace,** as `MOVE` does. If two planners set one block's target,
   both get `OK` and the later one wins. The tolerances still hold.
 - **A refusal over a protected or misplaced feeder names no profile,** though SPEC.md says that a refusal
   does. None would have broken, so I'd leave it.
