@@ -85,28 +85,26 @@ Apart from `outcome_unknown`, an error means that nothing changed.
 
 ## What's proved
 
-These are proved for every map and every proposal, from the parsed proposal to its verdict and the
-new map in memory. src/meaning.stet says what each edit means, and src/shedding.stet has the tolerance.
-- After every accepted proposal, each block is within its tolerance under every profile. That's checked
-  on every proposal, and the check is proved to match the exact sum of the loads that the block's
-  feeders have under that profile's name.
+These are proved for every map and every proposal. src/meaning.stet says what each edit means, and
+src/shedding.stet has the tolerance.
+- After every accepted proposal, each block is within its tolerance under every profile. The server
+  checks that on every proposal, and the check is proved to add up the right loads exactly.
 - A proposal is accepted exactly when each of its edits can be made in turn, within the quotas of
   feeders, blocks and profiles, and the map that they make is within tolerance. So a MOVE with the
   wrong `from` is refused, and so is a registration with a load missing or left over.
 - An accepted proposal makes every edit, in order, and adds one to the revision. Each edit records
-  just the place, loads, target or tolerance that it gives, and a new feeder starts spare. So no PROTECT
-  or MOVE is lost, though a later edit may undo it.
+  just the place, loads, target or tolerance that it gives, and a new feeder starts spare.
 - A proposal changes only what it names. Every other place, load, target and tolerance stays as it
   was, and each load stays with its own profile as others are added or removed.
 - A refused proposal changes nothing, and the refusal is true. It gives a real reason why the first
   impossible edit can't be made, or else a block and profile that break, with the true total.
-- A protected feeder stays protected unless a proposal unprotects that very feeder. Each feeder has one
-  place, so by its type it can't be in two blocks, or be both protected and in a block.
+- A protected feeder stays protected unless a proposal unprotects that very feeder. No feeder is in
+  two blocks, or is both protected and in a block.
 - Every feeder has a load under every profile, no profile is listed twice, and no feeder is in a block
   that doesn't exist. These and the tolerances are also checked whenever a snapshot is loaded.
 
-The proofs stop there. They don't say that a line is parsed into the right edits, or that a reply is
-worded rightly, and they don't cover the network, the disk or running out of memory.
+The proofs are about the map in memory, once a line has been read as edits. Reading the line, wording
+the reply, answering questions and keeping the map across a restart are only tested.
 
 ## What's only tested
 
