@@ -1,26 +1,25 @@
 # Notes
 
 ## Open questions about the spec
-- **How does a block or a profile get started?** An empty block is outside its tolerance, and a new
-  profile has no megawatts yet, but the rules hold after *every* accepted change. So there's no
-  set-up mode. A proposal is a list of edits, which is judged by the map that it ends with, and a
-  block is created in the same proposal that fills it.
-- **What if a crash comes after a change is saved, but before its reply is sent?** No server can
-  rule that out. The change is then kept, whole, though its planner never saw it acknowledged.
-- **What does a refusal name when no tolerance is at fault,** as when a protected feeder is moved?
-  No profile would have broken, so it names the feeder, block or profile that's the cause.
-- **Who may connect?** The spec has no sign-in, so anyone who can reach the port is a planner.
-- REVIEWS.md lists the other gaps that are the owner's to decide.
+None. The owner has decided the earlier ones, and those in REVIEWS.md, as the program behaves. Their
+answers are below, under "Decided by the owner".
 
 ## Rules that must always hold
-1. Every block sheds its target, give or take its tolerance, under every profile.
+1. Under every profile, every block sheds the exact target in force there, give or take the exact
+   tolerance, at the demand as it now stands. Demand counts every feeder, even a spare or protected one.
 2. A protected feeder is never in a block, and stays protected until a planner says otherwise.
 3. No feeder is in two blocks.
 4. A refused proposal changes nothing. If it's refused over a tolerance, it names a block and a
    profile that really would have broken, and any other refusal gives a true cause too.
-5. A proposal that keeps the rules is accepted, whole, and changes only what it names.
+5. A proposal that keeps the rules is accepted, whole, and changes only what it names. Removing a block
+   or a profile also removes its overrides.
 6. An acknowledged change survives any crash or restart, and no proposal is ever half applied.
 7. No answer or refusal shows a map that a crash or a power failure then undoes.
+8. An override only ever applies to the block and the profile that it was given for, whatever else is
+   added or removed, and after any restart. A name that's registered again starts with none.
+9. The low and high that a planner is shown are the ones enforced. Low is rounded up to a kilowatt and
+   high is rounded down, and nothing else is rounded.
+10. Data that was saved at a clean stop, before there were shares, opens with the same map and revision.
 
 ## Other rules that a planner would notice
 - Both ends of a tolerance are inside it. A target or a tolerance can't be negative.
@@ -31,6 +30,9 @@
 - A proposal that's accepted but changes nothing still gets a revision.
 - Profiles are listed in the order they were registered, and feeders and blocks by name, in ASCII order.
 - Power may be written as `+5`, `.5` or `1.5e3`, if it's a whole number of kilowatts. It's never rounded.
+  So may the number in a share, as in `+5%`, `.5%` or `1e1%`.
+- An override is kept even if it equals the block's ordinary figures, and then doesn't follow them.
+- If an override names both an unknown block and an unknown profile, the refusal names the block.
 - A line may end in LF or CR LF. A blank line gets no reply, and one with no ending is never run.
 - Requests may be sent without waiting, and are answered in order. A refusal doesn't stop later ones.
 - A connection is closed after an hour of silence, or if one line takes five minutes to arrive.
@@ -39,3 +41,14 @@
   `busy`. A planner who has closed their sending side gets that at once. Short ones never wait.
 - A connection whose first line looks like an HTTP request is closed with no reply, so that a web page
   can't send edits. That includes `SHOW BLOCK HTTP/1.1`, though `HTTP/1.1` is a valid name.
+
+### Decided by the owner
+- There's no set-up mode. A block is created in the same proposal that fills it.
+- If a crash comes after a change is saved but before its reply is sent, the change is kept, whole.
+- A refusal with no tolerance at fault, as when a protected feeder is moved, names its cause and
+  needn't name a profile.
+- There's no sign-in, so anyone who can reach the port is a planner.
+- `BLOCK` and `LOAD` don't say what they replace, so of two planners the later wins.
+- There's no second copy of the log. If a killed server's log loses its end, the server starts without
+  those changes, and logs a warning.
+- The costs and limits that README.md gives stand, and so does the engine's one exception to rule 7.

@@ -20,12 +20,15 @@ figure, and no kill or shutdown lost an acknowledged change.
    5 ms, and in 500 it should take about the same, since there are no more loads to add up. It took
    53 ms, which comes to 18 minutes for all the feeders.
 
-### For the owner to decide
+### Decided by the owner
+
+The owner settled all of these on 2027-01-07, with the ticket "Let a block's target follow demand".
+Each stays as the program behaved at this review.
 
 - **A log that's damaged after a crash can come back without its latest changes.** I killed the server
   at revision 33 and cut its log in half. It started at revision 10, without 23 protected feeders, and
   only said so on standard error. It can't tell that from a write that a power failure tore. Damage in
-  the middle of the log, or anywhere in a snapshot, stops it with exit code 4. Is a second copy wanted?
+  the middle of the log, or anywhere in a snapshot, stops it with exit code 4. There will be no second copy.
 - **Every proposal copies and checks the whole map.** So changing 20,000 loads one line at a time still
   takes a minute under four profiles, and 12 minutes under 300, where one line with them all takes 0.1 s.
   Editing in place would cure that, but needs an undo for each edit, and new proofs.
@@ -34,10 +37,10 @@ figure, and no kill or shutdown lost an acknowledged change.
 - **`BLOCK` and `LOAD` don't say what they replace,** as `MOVE` does. If two planners set one block's target,
   both get `OK` and the later one wins. The tolerances still hold.
 - **A refusal over a protected or misplaced feeder names no profile,** though SPEC.md says that a refusal
-  does. None would have broken, so I'd leave it.
+  does. None would have broken, so it stays that way.
 - **A name such as `HTTP/2` can't be shown or removed by a connection's first line,** which is dropped as a
   browser's request. A blank line before it gets round that. The check could be turned off, since a
-  browser's first line or header gets `not_a_command` anyway, but I'd keep both defenses.
+  browser's first line or header gets `not_a_command` anyway, but both defenses stay.
 - **A full registry needs 256 MB.** With 128 MB it runs, but can't save a snapshot, so its log keeps
   growing and SIGTERM isn't enough before an upgrade. It says so in its log. A line that there's no memory
   to parse gets `ERR busy` after 30 s, and changes nothing.
