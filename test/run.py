@@ -1,7 +1,7 @@
 #!/usr/bin/env python3
-# Runs the built server on real sockets and a real disk: many planners and a kill, a full server,
-# one with a memory limit, many blocks, and then the largest registry that the quotas allow. The test
-# runner sets PROGRAM and PORT.
+# Runs the built server on real sockets and a real disk: many planners and a kill, an older build's
+# data, a full server, one with a memory limit, many blocks, and then the largest registry that the
+# quotas allow. The test runner sets PROGRAM and PORT.
 import os
 import resource
 import signal
@@ -10,6 +10,7 @@ import subprocess
 import time
 from concurrent.futures import ThreadPoolExecutor
 from contextlib import contextmanager
+from pathlib import Path
 
 PROGRAM, PORT = os.environ["PROGRAM"], int(os.environ["PORT"])
 MAX_LINE = 4 << 20
@@ -82,6 +83,31 @@ def many_planners():
 
     with server("busy"):  # The first was killed.
         assert Planner().ask("SHOW BLOCK a") == ["target 5 tolerance 5", "sheds peak 10"] + winners
+
+
+def data_from_before_shares():
+    """These are the files that the last build without shares left at a clean stop."""
+    snapshot = bytes.fromhex(
+        "32303631333430303738202332203233350a0a323839333236333332302030205382d9708eb983fd73ceb71ecd624677"
+        "696e7465724673756d6d6572644161823a5e28ba19c40919204e4162823a5e28ba1b00ca9a3b0168446d696c6c82fcba"
+        "2afae902e02e1027c16e56416144746f776e82fcba2afae902401f0429c16e564161446661726d82fcba2afaed02d007"
+        "30f8c04f3a48686f73706974616c82fcba2afae902e803e803c0296c030a0a323138343231333439362031200a"
+    )
+    os.mkdir("old")
+    Path("old/state_machine.0").write_bytes(b"\n" + b"-" * 62 + b"\n")
+    Path("old/state_machine.1").write_bytes(b"\n" * 46 + snapshot)
+
+    # Each round opens what the one before left, and saves it again at a clean stop.
+    for revision in [4, 5]:
+        with server("old") as process:
+            planner = Planner()
+            assert planner.ask("LIST BLOCKS") == ["a target 20 tolerance 2.5", "b target 0.001 tolerance 1000000"]
+            assert planner.ask("LIST FEEDERS") == ["farm spare", "hospital protected", "mill block a", "town block a"]
+            assert planner.ask("SHOW FEEDER farm") == ["spare", "load winter 2", "load summer -2"]
+            assert planner.ask("SHOW BLOCK a")[1:] == ["sheds winter 20", "sheds summer 20.5", "feeder mill", "feeder town"]
+            assert planner.accept("MOVE farm - -") == revision
+            process.terminate()
+            assert process.wait(60) == 0, "the server didn't stop cleanly"
 
 
 def full_server():
@@ -251,6 +277,7 @@ def largest_registry():
 
 
 many_planners()
+data_from_before_shares()
 full_server()
 one_shot_planners()
 memory_to_spare()
