@@ -1,6 +1,7 @@
 // What each edit means, as README.md gives it. The claims in plan.stet hold the code to these
 // terms, so they call none of that code, and have their own copies of the quotas.
-import ./plan { Block, Edit, Plan }
+import ./figures { Figures }
+import ./plan { Edit, Plan }
 import ./refusal { Refusal }
 import ./values { Load, Name, Place }
 
@@ -150,7 +151,7 @@ spec fn next_load(was: Load?, step: Edit, feeder: Name, profile: Name) -> Load? 
   }
 }
 
-spec fn next_block(was: Block?, step: Edit, block: Name) -> Block? {
+spec fn next_block(was: Figures?, step: Edit, block: Name) -> Figures? {
   match step {
     :set_block(name, figures) if name == block => figures
     :remove_block(name) if name == block => none

@@ -10,6 +10,19 @@ pub type ProfileName = p | q | r | s
 pub type Power = Int where -1 <= it <= 4
 pub type Band = Int where 0 <= it <= 6
 
+// Shares that land on whole kilowatts, just short of them and between them, and both extremes.
+pub table Portion | thousandths: Int {
+  nothing         | 0
+  least           | 1
+  eighth          | 12_500
+  quarter         | 25_000
+  third           | 33_333
+  half            | 50_000
+  whole           | 100_000
+}
+
+pub type Figure = units(Band) | percent(Portion)
+
 pub type Step =
   | profile(ProfileName, Power)
   | feeder(FeederName, Power)
@@ -18,6 +31,7 @@ pub type Step =
   | feeder_for(FeederName, Set<ProfileName>)
   | load(FeederName, ProfileName, Power)
   | block(BlockName, target: Band, tolerance: Band)
+  | block_with(BlockName, target: Figure, tolerance: Figure)  // These may be shares.
   | move(FeederName, from: BlockName?, to: BlockName?)
   | protect(FeederName)
   | unprotect(FeederName)
@@ -25,7 +39,7 @@ pub type Step =
   | remove_feeder(FeederName)
   | remove_block(BlockName)
 
-pub data ModelBlock { target: Int, tolerance: Int, feeders: Set<FeederName> }
+pub data ModelBlock { target: Figure, tolerance: Figure, feeders: Set<FeederName> }
 
 pub data Model {
   unit: Int = 1000,  // in kilowatts
@@ -73,11 +87,19 @@ fn load_for(power: Power, feeder: FeederName, profile: ProfileName) -> Int {
 }
 
 // Writes that many units as megawatts, such as 0.25.
-fn Model.mw(self, units: Int) -> Text {
-  kilowatts = (units * @unit).abs()
-  var digits = "{kilowatts / 1000}.{(kilowatts % 1000).zero_pad(3)}"
+fn Model.mw(self, units: Int) -> Text { decimal(units * @unit) }
+
+fn decimal(thousandths: Int) -> Text {
+  var digits = "{thousandths.abs() / 1000}.{(thousandths.abs() % 1000).zero_pad(3)}"
   while digits.ends_with("0") { _ = digits.pop() }
-  "{if units < 0 { "-" } else { "" }}{digits.trim_suffix(".")}"
+  "{if thousandths < 0 { "-" } else { "" }}{digits.trim_suffix(".")}"
+}
+
+fn Model.spell_figure(self, figure: Figure) -> Text {
+  match figure {
+    :units(units) => @mw(units)
+    :percent(portion) => "{decimal(portion.thousandths)}%"
+  }
 }
 
 fn Model.spell(self, step: Step) -> Text {
@@ -88,6 +110,8 @@ fn Model.spell(self, step: Step) -> Text {
     :feeder_for(name, profiles) => @spell_feeder(name, 0, profiles.keys())
     :load(feeder, profile, power) => "LOAD {feeder.name} {profile.name} {@mw(power)}"
     :block(name, target, tolerance) => "BLOCK {name.name} {@mw(target)} {@mw(tolerance)}"
+    :block_with(name, target, tolerance) =>
+      "BLOCK {name.name} {@spell_figure(target)} {@spell_figure(tolerance)}"
     :move(feeder, from, to) => "MOVE {feeder.name} {from?.name else "-"} {to?.name else "-"}"
     :protect(feeder) => "PROTECT {feeder.name}"
     :unprotect(feeder) => "UNPROTECT {feeder.name}"
@@ -125,7 +149,7 @@ fn Model.objections(self, step: Step) -> List<Text> {
         profile => objection(not given.has(profile), "missing_load {name.name} {profile.name}")
       )
     :load(feeder, profile, _) => @need_feeder(feeder) + @need_profile(profile)
-    :block(_, _, _) => []
+    :block(_, _, _) | :block_with(_, _, _) => []
     :move(feeder, from, to) => {
       source: Text = if from is some(block) { "block {block.name}" } else { "spare" }
       @need_place(feeder, source) + @need_block(from) + @need_block(to)
@@ -179,7 +203,8 @@ fn Model.make(edit self, step: Step) {
     :profile_for(name, _) => @make(:profile(name, 0))
     :feeder_for(name, _) => @make(:feeder(name, 0))
     :load(feeder, profile, power) => @loads[(feeder, profile)] = power
-    :block(name, target, tolerance) => {
+    :block(name, target, tolerance) => @make(:block_with(name, :units(target), :units(tolerance)))
+    :block_with(name, target, tolerance) => {
       feeders = copy (@blocks.get(name)?.feeders else Set<FeederName>())
       @blocks[name] = ModelBlock { target, tolerance, feeders }
     }
@@ -211,14 +236,43 @@ fn Model.sheds(self, block: ModelBlock, profile: ProfileName) -> Int {
   block.feeders.keys().sum(feeder => @loads[(feeder, profile)])
 }
 
+fn Model.demand(self, profile: ProfileName) -> Int {
+  @feeders.keys().sum(feeder => @loads[(feeder, profile)])
+}
+
+// What the figure comes to under that profile, in milliwatts, of which it's a whole number.
+fn Model.milliwatts(self, figure: Figure, profile: ProfileName) -> Int {
+  match figure {
+    :units(units) => units * @unit * 1_000_000
+    :percent(_) if @demand(profile) < 0 => 0
+    :percent(portion) => @demand(profile) * @unit * 10 * portion.thousandths
+  }
+}
+
+// The least and the most that the block may shed, in milliwatts.
+fn Model.exact_limits(self, block: ModelBlock, profile: ProfileName) -> (Int, Int) {
+  target = @milliwatts(block.target, profile)
+  tolerance = @milliwatts(block.tolerance, profile)
+  (target - tolerance, target + tolerance)
+}
+
+// The block's low and high, in kilowatts.
+fn Model.limits(self, block: ModelBlock, profile: ProfileName) -> (Int, Int) {
+  (least, most) = @exact_limits(block, profile)
+  low = least / 1_000_000 + if least % 1_000_000 > 0 { 1 } else { 0 }
+  (low, most / 1_000_000)
+}
+
 // Every refusal over a tolerance that would be true of this model.
 pub fn Model.breaches(self) -> List<Text> {
   var breaches = List<Text>()
   for name, block in @blocks {
     for profile in @profiles {
       total = @sheds(block, profile)
-      if (total - block.target).abs() <= block.tolerance { continue }
-      band = "{@mw(block.target - block.tolerance)} {@mw(block.target + block.tolerance)}"
+      (least, most) = @exact_limits(block, profile)
+      if least <= total * @unit * 1_000_000 <= most { continue }
+      (low, high) = @limits(block, profile)
+      band = "{decimal(low)} {decimal(high)}"
       breaches.push("ERR out_of_tolerance {name.name} {profile.name} {@mw(total)} {band}")
     }
   }
@@ -255,7 +309,9 @@ fn Model.answers(self) -> List<(Text, List<Text>)> {
 
   for name in BlockName.all {
     block = @blocks.get(name) else continue
-    var lines: List<Text> = ["target {@mw(block.target)} tolerance {@mw(block.tolerance)}"]
+    var lines: List<Text> = [
+      "target {@spell_figure(block.target)} tolerance {@spell_figure(block.tolerance)}",
+    ]
     block_list.push("{name.name} {lines[0]}")
     lines.append(@profiles.map(profile => "sheds {profile.name} {@mw(@sheds(block, profile))}"))
     lines.append(block.feeders.map(feeder => "feeder {feeder.name}").sorted())

@@ -1,11 +1,12 @@
 // A shedding plan, and the edits that planners can make to it.
 import bytes { Bytes }
+import ./figures { Figures }
 import ./meaning {
   can_make, is_cause, is_effect, is_stopped_by, leads_to, load_of, may_change_block,
   may_change_load, may_relocate, place_of, unprotects,
 }
 import ./refusal { Refusal }
-import ./values { Amount, Load, Name, Place }
+import ./values { Load, Name, Place }
 
 // Quotas, which bound the server's memory and the time that one proposal takes.
 pub const max_blocks = 500
@@ -17,12 +18,10 @@ pub data Feeder { place: Place, loads: List<Load> }
 
 pub fn Feeder.is_in(self, block: Name) -> Bool { @place is :block(name) and name == block }
 
-pub data Block { target: Amount, tolerance: Amount }
-
 pub type Plan {
   pub readonly profiles: List<Name> = [],
   pub readonly feeders: Map<Name, Feeder> = Map(),
-  pub readonly blocks: Map<Name, Block> = Map(),
+  pub readonly blocks: Map<Name, Figures> = Map(),
 }
   claim @feeders.size <= max_feeders
   // No profile is listed twice, so a profile's name picks out one load.
@@ -41,7 +40,7 @@ pub type Edit =
   | add_profile(name: Name, load_by_feeder: Map<Name, Load>)
   | add_feeder(name: Name, load_by_profile: Map<Name, Load>)
   | set_load(feeder: Name, profile: Name, load: Load)
-  | set_block(name: Name, block: Block)
+  | set_block(name: Name, block: Figures)
   | move(feeder: Name, from: Name?, to: Name?)  // none means no block.
   | protect(feeder: Name)
   | unprotect(feeder: Name)
@@ -49,8 +48,8 @@ pub type Edit =
   | remove_feeder(Name)
   | remove_block(Name)
 
-pub Plan is Bytes
-pub Edit is Bytes
+pub Plan is Bytes { is_saved = true }
+pub Edit is Bytes { is_saved = true }
 
 pub fn Plan.new() -> Plan { Plan {} }
 
@@ -58,9 +57,11 @@ pub fn Plan.feeder(self, name: Name) -> read Feeder fails Refusal {
   @feeders.get(name) else fail Refusal.unknown(:feeder, name)
 }
 
-pub fn Plan.block(self, name: Name) -> Block fails Refusal {
+pub fn Plan.block(self, name: Name) -> Figures fails Refusal {
   @blocks.get(name) else fail Refusal.unknown(:block, name)
 }
+
+pub fn Plan.has_shares(self) -> Bool { @blocks.any((_, figures) => figures.has_share()) }
 
 fn Plan.profile_index(self, name: Name) -> Size fails Refusal {
   @profiles.find(name) else fail Refusal.unknown(:profile, name)
@@ -171,7 +172,7 @@ fn Plan.apply(edit self, step: Edit) fails Refusal {
     :add_profile(name, load_by_feeder) => @add_profile(name, load_by_feeder)
     :add_feeder(name, load_by_profile) => @add_feeder(name, load_by_profile)
     :set_load(feeder, profile, load) => @set_load(feeder, profile, load)
-    :set_block(name, block) => @set_block(name, block)
+    :set_block(name, figures) => @set_block(name, figures)
     :move(feeder, from, to) => @relocate(feeder, @place_in(from), @place_in(to))
     :protect(feeder) => @relocate(feeder, :spare, :protected)
     :unprotect(feeder) => @relocate(feeder, :protected, :spare)
@@ -248,9 +249,9 @@ fn Plan.set_load(edit self, name: Name, profile: Name, load: Load) fails Refusal
 
 // ## Blocks and their feeders
 
-fn Plan.set_block(edit self, name: Name, block: Block) fails Refusal {
+fn Plan.set_block(edit self, name: Name, figures: Figures) fails Refusal {
   if @blocks.size >= max_blocks and not @blocks.has(name) { fail Refusal.too_many(:block) }
-  @blocks[name] = block
+  @blocks[name] = figures
 }
 
 fn Plan.place_in(self, block: Name?) -> Place fails Refusal {

@@ -1,5 +1,6 @@
 // Turns a planner's line into a request. README.md describes the protocol.
-import ./plan { Block, Edit }
+import ./figures { Figure, Figures, Percent, Share }
+import ./plan { Edit }
 import ./queries { Query }
 import ./registry { Proposal }
 import ./values { Amount, Load, Megawatts, Name }
@@ -58,10 +59,8 @@ fn parse_edit(text: Str) -> Edit? {
     ["FEEDER", name, ..] => :add_feeder(try Name.of(name), try parse_loads(words[2..]))
     ["LOAD", feeder, profile, load] =>
       :set_load(try Name.of(feeder), try Name.of(profile), try parse_load(load))
-    ["BLOCK", name, target, tolerance] => :set_block(try Name.of(name), Block {
-      target: try parse_amount(target),
-      tolerance: try parse_amount(tolerance),
-    })
+    ["BLOCK", name, target, tolerance] =>
+      :set_block(try Name.of(name), try parse_figures(target, tolerance))
     ["MOVE", feeder, from, to] => {
       if not [from, to].all(word => word == no_block or Name.of(word) is not none) { return none }
       :move(try Name.of(feeder), Name.of(from), Name.of(to))
@@ -90,4 +89,14 @@ fn parse_loads(words: [Str]) -> Map<Name, Load>? {
 
 fn parse_load(word: Str) -> Load? { Load.of(try Megawatts.read(word)) }
 
-fn parse_amount(word: Str) -> Amount? { Amount.of(try Megawatts.read(word)) }
+fn parse_figures(target: Str, tolerance: Str) -> Figures? {
+  Figures { target: try parse_figure(target), tolerance: try parse_figure(tolerance) }
+}
+
+fn parse_figure(word: Str) -> Figure? {
+  if word.strip_suffix("%") is some(number) {
+    :share(try Share.of(try Percent.read(number)))
+  } else {
+    :megawatts(try Amount.of(try Megawatts.read(word)))
+  }
+}

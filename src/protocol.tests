@@ -5,6 +5,14 @@ test "a load is exact to the kilowatt, and is never rounded or clamped" {
   expect parse_load(word) is none
 }
 
+test "a share is written as megawatts are, with % directly after it" {
+  expect parse_figure("0%") == :share(0) and parse_figure("100%") == :share(100)
+  expect parse_figure("2.500%") == :share(2.5) and parse_figure("0.001%") == :share(0.001)
+  expect parse_figure("+.5e1%") == :share(5) and parse_figure("101") == :megawatts(101)
+  word = each("100.001%", "-0.001%", "0.0005%", "%", "5%%", "%5", "5%0", "1e30%")
+  expect parse_figure(word) is none
+}
+
 test "a malformed edit is reported by its position" {
   bad = each(
     "",
@@ -15,6 +23,11 @@ test "a malformed edit is reported by its position" {
     "LOAD a p",
     "BLOCK a -1 0",
     "BLOCK a 1 -1",
+    "BLOCK a 5 % 1",
+    "BLOCK a 5 %",
+    "LOAD a p 5%",
+    "FEEDER a p=5%",
+    "PROFILE p a=5%",
     "MOVE f a",
     "MOVE f a ?",
     "MOVE f -- a",
@@ -25,7 +38,7 @@ test "a malformed edit is reported by its position" {
 }
 
 test "no line makes the parser panic" (rest: List<u8>) {
-  verb = each("", "SHOW FEEDER ", "FEEDER a ", "LOAD a p ")
+  verb = each("", "SHOW FEEDER ", "FEEDER a ", "LOAD a p ", "BLOCK a 5% ")
   _ = parse(concat([verb, rest])) catch _ { return }
 }
 

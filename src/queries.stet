@@ -1,5 +1,6 @@
 // The questions that planners can ask, and their replies.
-import ./plan { Block, Plan }
+import ./figures { Figures }
+import ./plan { Plan }
 import ./refusal { Refusal }
 import ./registry { Registry }
 import ./shedding
@@ -29,7 +30,7 @@ fn reply_lines(plan: Plan, query: Query) -> List<Text> fails Refusal {
   match query {
     :list_profiles => plan.profiles.map(name => "{name}")
     :list_feeders => plan.feeders.map((name, feeder) => "{name} {feeder.place.words()}").sorted()
-    :list_blocks => plan.blocks.map((name, block) => "{name} {describe_target(block)}").sorted()
+    :list_blocks => plan.blocks.map((name, block) => "{name} {describe_figures(block)}").sorted()
     :show_feeder(name) => describe_feeder(plan, name)
     :show_block(name) => describe_block(plan, name)
   }
@@ -44,7 +45,7 @@ fn describe_feeder(plan: Plan, name: Name) -> List<Text> fails Refusal {
 }
 
 fn describe_block(plan: Plan, name: Name) -> List<Text> fails Refusal {
-  var lines: List<Text> = [describe_target(plan.block(name))]
+  var lines: List<Text> = [describe_figures(plan.block(name))]
   for index, total in shedding.totals(plan, name) {
     lines.push("sheds {plan.profiles[index]} {format(total)}")
   }
@@ -57,6 +58,6 @@ fn describe_block(plan: Plan, name: Name) -> List<Text> fails Refusal {
   lines + members.sorted()
 }
 
-fn describe_target(block: Block) -> Text {
-  "target {format(block.target)} tolerance {format(block.tolerance)}"
+fn describe_figures(figures: Figures) -> Text {
+  "target {figures.target.words()} tolerance {figures.tolerance.words()}"
 }

@@ -16,8 +16,8 @@ pub type Registry { pub readonly plan: Plan, pub readonly revision: Revision }
 // Edits that are accepted or refused together.
 pub data Proposal { edits: List<Edit> }
 
-pub Registry is Bytes
-pub Proposal is Bytes
+pub Registry is Bytes { is_saved = true }
+pub Proposal is Bytes { is_saved = true }
 
 pub fn Registry.new() -> Registry { Registry { plan: Plan.new(), revision: 0 } }
 

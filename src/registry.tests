@@ -1,5 +1,5 @@
 import ./helpers { grid, refusal_of, registry_with, run }
-import ./model { BlockName, FeederName, Model, ProfileName, Step, opening }
+import ./model { BlockName, FeederName, Figure, Model, Portion, ProfileName, Step, opening }
 
 test "a swap is accepted although each half of it would be refused" {
   var registry = registry_with(grid)
@@ -130,6 +130,11 @@ test "every pair of edits of any kinds gets the model's verdict" {
     steps.append([:profile(profile, -1), :load(:f, profile, 3), :remove_profile(profile)])
   }
 
+  steps.append([
+    :block_with(:a, :percent(:quarter), :percent(:third)),
+    :block_with(:b, :percent(:third), :units(1)),
+  ])
+
   steps.append([:profile_for(:s, Set.of([:f, :g, :i])), :feeder_for(:h, Set.of([:r, :p]))])
 
   for first in steps {
@@ -138,4 +143,57 @@ test "every pair of edits of any kinds gets the model's verdict" {
       propose_to_both(edit real, edit modeled, [first, second])
     }
   }
+}
+
+test "every pair of figures gets the model's verdict, as demand falls below zero" {
+  (registry, plain) = both_opened(each(Scale.all).kilowatts)
+  figures = [Figure.units(0), :units(1), :units(3)] + Portion.all.map(part => Figure.percent(part))
+  slump: List<Step> = [:load(:f, :p, -1), :load(:h, :p, -1), :load(:i, :p, -1)]
+  for target in figures {
+    for tolerance in figures {
+      var real = copy registry, modeled = copy plain
+      propose_to_both(edit real, edit modeled, [
+        :block(:a, 0, 6),
+        :block_with(:b, target, tolerance),
+      ])
+      for step in slump { propose_to_both(edit real, edit modeled, [step]) }
+    }
+  }
+}
+
+// ## Shares
+
+test "a share follows every feeder's load, so a proposal can break a block that it never names" {
+  // Demand is 43 MW in winter, and 40.001 MW in summer.
+  var registry = registry_with("{grid}; PROTECT farm; BLOCK b 48% 2.5%")
+  for (line, breach) in [
+    ("LOAD farm winter 3", "b winter 20 20.02 22.22"),
+    ("FEEDER shop winter=0 summer=-1", "b summer 20 17.746 19.695"),
+    ("REMOVE FEEDER pump", "b summer 20 17.29 19.19"),
+  ] {
+    expect refusal_of(registry, line) == "ERR out_of_tolerance {breach}"
+  }
+
+  expect run(edit registry, "REMOVE FEEDER pump; LOAD farm summer 0") == "OK 2"
+}
+
+test "a band that falls between two kilowatts fits no total" {
+  registry = registry_with("PROFILE p; FEEDER f p=0.001; FEEDER g p=0.002")
+  expect refusal_of(registry, "BLOCK a 50% 1%; MOVE f - a")
+    == "ERR out_of_tolerance a p 0.001 0.002 0.001"
+  expect refusal_of(registry, "BLOCK a 50% 1%; MOVE g - a")
+    == "ERR out_of_tolerance a p 0.002 0.002 0.001"
+}
+
+test "a negative low is rounded up too" {
+  registry = registry_with("PROFILE p; FEEDER f p=-0.002; FEEDER g p=0.005")
+  expect refusal_of(registry, "BLOCK a 0 50%; MOVE f - a")
+    == "ERR out_of_tolerance a p -0.002 -0.001 0.001"
+}
+
+test "shares of the largest demand are exact" {
+  registry =
+    registry_with("PROFILE p;" + List.filled_by(20_000, i => "FEEDER f{i} p=1000000").join(";"))
+  expect refusal_of(registry, "BLOCK a 100% 99.999%")
+    == "ERR out_of_tolerance a p 0 200000 39999800000"
 }

@@ -1,4 +1,5 @@
 // What each block sheds, and whether that's close enough to its target.
+import ./figures { allows, is_band }
 import ./meaning { load_of, place_of }
 import ./plan { Feeder, Plan }
 import ./refusal { Breach }
@@ -8,10 +9,10 @@ import ./values { Load, Megawatts, Name }
 // These count in kilowatts, and share no code with the functions that they judge.
 
 spec fn kilowatts_shed(plan: Plan, block: Name, profile: Int) -> Int {
-  plan.feeders.values().sum(feeder => share(feeder, block, profile))
+  plan.feeders.values().sum(feeder => contribution(feeder, block, profile))
 }
 
-spec fn share(feeder: Feeder, block: Name, profile: Int) -> Int {
+spec fn contribution(feeder: Feeder, block: Name, profile: Int) -> Int {
   if feeder.place == :block(block) and feeder.loads.get(profile) is some(load) {
     load.units
   } else {
@@ -19,12 +20,19 @@ spec fn share(feeder: Feeder, block: Name, profile: Int) -> Int {
   }
 }
 
+// Every feeder counts, wherever it is.
+spec fn kilowatts_demanded(plan: Plan, profile: Int) -> Int {
+  plan.feeders.values().sum(feeder => kilowatts_drawn(feeder, profile))
+}
+
+spec fn kilowatts_drawn(feeder: Feeder, profile: Int) -> Int {
+  if feeder.loads.get(profile) is some(load) { load.units } else { 0 }
+}
+
 pub spec fn is_within_tolerance(plan: Plan) -> Bool {
-  every name, block in plan.blocks {
+  every name, figures in plan.blocks {
     every profile in 0..plan.profiles.size {
-      -block.tolerance.units
-        <= kilowatts_shed(plan, name, profile) - block.target.units
-        <= block.tolerance.units
+      allows(figures, kilowatts_demanded(plan, profile), kilowatts_shed(plan, name, profile))
     }
   }
 }
@@ -34,10 +42,10 @@ pub proof fn sheds_the_named_loads(plan: Plan, block: Name, profile: Int) {
   require 0 <= profile < plan.profiles.size
 
   claim kilowatts_shed(plan, block, profile) == plan.feeders.entry_list()
-    .sum(entry => named_share(plan, entry.key, block, plan.profiles[profile]))
+    .sum(entry => named_contribution(plan, entry.key, block, plan.profiles[profile]))
 }
 
-spec fn named_share(plan: Plan, feeder: Name, block: Name, profile: Name) -> Int {
+spec fn named_contribution(plan: Plan, feeder: Name, block: Name, profile: Name) -> Int {
   if place_of(plan, feeder) == :block(block) and load_of(plan, feeder, profile) is some(load) {
     load.units
   } else {
@@ -47,13 +55,12 @@ spec fn named_share(plan: Plan, feeder: Name, block: Name, profile: Name) -> Int
 
 // Whether the plan has this breach, with these very figures.
 pub spec fn has_breach(plan: Plan, breach: Breach) -> Bool {
-  plan.blocks.get(breach.block) is some(block)
-    and breach.low.units == block.target.units - block.tolerance.units
-    and breach.high.units == block.target.units + block.tolerance.units
+  plan.blocks.get(breach.block) is some(figures)
     and not (breach.low <= breach.total <= breach.high)
     and any profile in 0..plan.profiles.size {
       plan.profiles[profile] == breach.profile
         and breach.total.units == kilowatts_shed(plan, breach.block, profile)
+        and is_band(figures, kilowatts_demanded(plan, profile), breach.low.units, breach.high.units)
     }
 }
 
@@ -99,7 +106,7 @@ fn totals_by_block(plan: Plan) -> Map<Name, List<Megawatts>> {
     invariant every block, sums in by_block {
       every profile in 0..sums.size {
         sums[profile].units
-          == plan.feeders.values()[..done].sum(feeder => share(feeder, block, profile))
+          == plan.feeders.values()[..done].sum(feeder => contribution(feeder, block, profile))
       }
     }
 
@@ -113,6 +120,30 @@ fn totals_by_block(plan: Plan) -> Map<Name, List<Megawatts>> {
   }
 
   by_block
+}
+
+// Returns the demand under each profile, in the order of the plan's profiles.
+fn demands(plan: Plan) -> List<Megawatts> {
+  claim result.size == plan.profiles.size
+  claim every profile in 0..result.size {
+    result[profile].units == kilowatts_demanded(plan, profile)
+      and result[profile].units.abs() <= 20_000 * 1_000_000_000
+  }
+
+  var sums = List.filled(plan.profiles.size, Megawatts(0))
+  for done in 0..plan.feeders.size {
+    invariant sums.size == plan.profiles.size
+    invariant every profile in 0..sums.size {
+      sums[profile].units
+        == plan.feeders.values()[..done].sum(feeder => kilowatts_drawn(feeder, profile))
+    }
+
+    invariant every profile in 0..sums.size { sums[profile].units.abs() <= done * 1_000_000_000 }
+
+    add_loads(edit sums, plan.feeders.value_at(done).loads)
+  }
+
+  sums
 }
 
 fn add_loads(edit sums: List<Megawatts>, loads: [Load]) {
@@ -132,10 +163,17 @@ pub fn find_breach(plan: Plan) -> Breach? {
   claim if result is some(breach) { has_breach(plan, breach) }
 
   by_block = totals_by_block(plan)
-  for name, block in plan.blocks {
-    low = block.target - block.tolerance
-    high = block.target + block.tolerance
+
+  // Demand takes a second pass over every load, and no band depends on it unless there's a share.
+  demand = if plan.has_shares() {
+    demands(plan)
+  } else {
+    List.filled(plan.profiles.size, Megawatts(0))
+  }
+
+  for name, figures in plan.blocks {
     for index, total in by_block[name] {
+      (low, high) = figures.band(demand[index])
       if total < low or total > high {
         return Breach { block: name, profile: plan.profiles[index], total, low, high }
       }

@@ -8,7 +8,7 @@ pub type Megawatts = Decimal(3)
 // much solar generation does at midday.
 pub type Load = Megawatts where -1_000_000 <= it <= 1_000_000
 
-// A block's target or tolerance.
+// A target or a tolerance that's given in megawatts.
 pub type Amount = Megawatts where 0 <= it <= 1_000_000
 
 // As the protocol writes it, such as 12.5.
