@@ -13,6 +13,11 @@ pub spec fn load_of(plan: Plan, feeder: Name, profile: Name) -> Load? {
   (try plan.feeders.get(feeder)).loads.get(try plan.profiles.find(profile))
 }
 
+// It's none if the block has its ordinary figures under that profile.
+pub spec fn override_of(plan: Plan, block: Name, profile: Name) -> Figures? {
+  (try plan.overrides.get(block)).get(profile)
+}
+
 // The place that one end of a MOVE stands for.
 spec fn place_for(block: Name?) -> Place {
   if block is some(name) { :block(name) } else { :spare }
@@ -36,12 +41,14 @@ pub spec fn can_make(plan: Plan, step: Edit) -> Bool {
       and (every profile in plan.profiles { loads.has(profile) })
     :set_load(feeder, profile, _) => plan.feeders.has(feeder) and plan.profiles.has(profile)
     :set_block(name, _) => plan.blocks.has(name) or plan.blocks.size < 500
+    :set_override(block, profile, _) => plan.blocks.has(block) and plan.profiles.has(profile)
     :move(feeder, from, to) => place_of(plan, feeder) == place_for(from)
       and (if to is some(block) { plan.blocks.has(block) })
     :protect(feeder) | :remove_feeder(feeder) => place_of(plan, feeder) == :spare
     :unprotect(feeder) => place_of(plan, feeder) == :protected
     :remove_profile(name) => plan.profiles.has(name)
     :remove_block(name) => plan.blocks.has(name) and not has_feeders(plan, name)
+    :remove_override(block, profile) => override_of(plan, block, profile) is not none
   }
 }
 
@@ -74,6 +81,11 @@ pub spec fn is_cause(plan: Plan, step: Edit, reason: Refusal) -> Bool {
       else => false
     }
     :not_empty(block) => step == :remove_block(block) and has_feeders(plan, block)
+    // A name that isn't registered gets `unknown` instead.
+    :no_override(block, profile) => step == :remove_override(block, profile)
+      and plan.blocks.has(block)
+      and plan.profiles.has(profile)
+      and override_of(plan, block, profile) is none
   }
 }
 
@@ -89,6 +101,7 @@ spec fn needs_profile(step: Edit, profile: Name) -> Bool {
   match step {
     :add_feeder(_, loads) => loads.has(profile)
     :set_load(_, name, _) | :remove_profile(name) => name == profile
+    :set_override(_, name, _) | :remove_override(_, name) => name == profile
     else => false
   }
 }
@@ -96,7 +109,7 @@ spec fn needs_profile(step: Edit, profile: Name) -> Bool {
 spec fn needs_block(step: Edit, block: Name) -> Bool {
   match step {
     :move(_, from, to) => from == block or to == block
-    :remove_block(name) => name == block
+    :remove_block(name) | :set_override(name, _, _) | :remove_override(name, _) => name == block
     else => false
   }
 }
@@ -104,7 +117,7 @@ spec fn needs_block(step: Edit, block: Name) -> Bool {
 // ## What an edit does
 
 // Whether `now` is the plan that the edit makes from `was`. This leaves nothing open, apart from
-// the order of a Map's entries, since it gives every profile, place, load and block.
+// the order of a Map's entries, since it gives every profile, place, load, block and override.
 pub spec fn is_effect(was: Plan, step: Edit, now: Plan) -> Bool {
   opaque
   now.profiles == next_profiles(was.profiles, step)
@@ -119,6 +132,12 @@ pub spec fn is_effect(was: Plan, step: Edit, now: Plan) -> Bool {
     })
     and (every block: Name {
       now.blocks.get(block) == next_block(was.blocks.get(block), step, block)
+    })
+    and (every block: Name {
+      every profile: Name {
+        override_of(now, block, profile)
+          == next_override(override_of(was, block, profile), step, block, profile)
+      }
     })
 }
 
@@ -155,6 +174,16 @@ spec fn next_block(was: Figures?, step: Edit, block: Name) -> Figures? {
   match step {
     :set_block(name, figures) if name == block => figures
     :remove_block(name) if name == block => none
+    else => was
+  }
+}
+
+spec fn next_override(was: Figures?, step: Edit, block: Name, profile: Name) -> Figures? {
+  match step {
+    :set_override(name, under, figures) if name == block and under == profile => figures
+    :remove_override(name, under) if name == block and under == profile => none
+    :remove_block(name) if name == block => none
+    :remove_profile(name) if name == profile => none
     else => was
   }
 }
@@ -207,6 +236,16 @@ pub spec fn may_change_load(step: Edit, feeder: Name, profile: Name) -> Bool {
 pub spec fn may_change_block(step: Edit, block: Name) -> Bool {
   match step {
     :set_block(name, _) | :remove_block(name) => name == block
+    else => false
+  }
+}
+
+pub spec fn may_change_override(step: Edit, block: Name, profile: Name) -> Bool {
+  match step {
+    :set_override(name, under, _) | :remove_override(name, under) =>
+      name == block and under == profile
+    :remove_block(name) => name == block
+    :remove_profile(name) => name == profile
     else => false
   }
 }

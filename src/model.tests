@@ -32,12 +32,14 @@ pub type Step =
   | load(FeederName, ProfileName, Power)
   | block(BlockName, target: Band, tolerance: Band)
   | block_with(BlockName, target: Figure, tolerance: Figure)  // These may be shares.
+  | override(BlockName, ProfileName, target: Figure, tolerance: Figure)
   | move(FeederName, from: BlockName?, to: BlockName?)
   | protect(FeederName)
   | unprotect(FeederName)
   | remove_profile(ProfileName)
   | remove_feeder(FeederName)
   | remove_block(BlockName)
+  | remove_override(BlockName, ProfileName)
 
 pub data ModelBlock { target: Figure, tolerance: Figure, feeders: Set<FeederName> }
 
@@ -48,6 +50,7 @@ pub data Model {
   protected: Set<FeederName> = Set(),
   loads: Map<(FeederName, ProfileName), Int> = Map(),
   blocks: Map<BlockName, ModelBlock> = Map(),
+  overrides: Map<(BlockName, ProfileName), (Figure, Figure)> = Map(),
 }
 
 // Two blocks of one feeder each, a spare feeder and a protected one.
@@ -112,12 +115,15 @@ fn Model.spell(self, step: Step) -> Text {
     :block(name, target, tolerance) => "BLOCK {name.name} {@mw(target)} {@mw(tolerance)}"
     :block_with(name, target, tolerance) =>
       "BLOCK {name.name} {@spell_figure(target)} {@spell_figure(tolerance)}"
+    :override(block, profile, target, tolerance) =>
+      "OVERRIDE {block.name} {profile.name} {@spell_figure(target)} {@spell_figure(tolerance)}"
     :move(feeder, from, to) => "MOVE {feeder.name} {from?.name else "-"} {to?.name else "-"}"
     :protect(feeder) => "PROTECT {feeder.name}"
     :unprotect(feeder) => "UNPROTECT {feeder.name}"
     :remove_profile(name) => "REMOVE PROFILE {name.name}"
     :remove_feeder(name) => "REMOVE FEEDER {name.name}"
     :remove_block(name) => "REMOVE BLOCK {name.name}"
+    :remove_override(block, profile) => "REMOVE OVERRIDE {block.name} {profile.name}"
   }
 }
 
@@ -150,6 +156,7 @@ fn Model.objections(self, step: Step) -> List<Text> {
       )
     :load(feeder, profile, _) => @need_feeder(feeder) + @need_profile(profile)
     :block(_, _, _) | :block_with(_, _, _) => []
+    :override(block, profile, _, _) => @need_block(block) + @need_profile(profile)
     :move(feeder, from, to) => {
       source: Text = if from is some(block) { "block {block.name}" } else { "spare" }
       @need_place(feeder, source) + @need_block(from) + @need_block(to)
@@ -160,6 +167,11 @@ fn Model.objections(self, step: Step) -> List<Text> {
     :remove_block(name) => {
       block = @blocks.get(name) else return @need_block(name)
       objection(not block.feeders.is_empty(), "not_empty {name.name}")
+    }
+    :remove_override(block, profile) => {
+      unknown = @need_block(block) + @need_profile(profile)
+      if not unknown.is_empty() { return unknown }
+      objection(not @overrides.has((block, profile)), "no_override {block.name} {profile.name}")
     }
   }
 }
@@ -208,6 +220,8 @@ fn Model.make(edit self, step: Step) {
       feeders = copy (@blocks.get(name)?.feeders else Set<FeederName>())
       @blocks[name] = ModelBlock { target, tolerance, feeders }
     }
+    :override(block, profile, target, tolerance) =>
+      @overrides[(block, profile)] = (target, tolerance)
     :move(feeder, from, to) => {
       if from is some(name) { _ = @blocks[name].feeders.swap_remove(feeder) }
       if to is some(name) { _ = @blocks[name].feeders.add(feeder) }
@@ -217,7 +231,10 @@ fn Model.make(edit self, step: Step) {
     :remove_profile(name) => @profiles.retain(profile => profile != name)
     :remove_feeder(name) => _ = @feeders.swap_remove(name)
     :remove_block(name) => _ = @blocks.swap_remove(name)
+    :remove_override(block, profile) => _ = @overrides.swap_remove((block, profile))
   }
+
+  @overrides = @overrides.filter((pair, _) => @blocks.has(pair.0) and @profiles.has(pair.1))
 }
 
 // ## What planners see
@@ -250,14 +267,15 @@ fn Model.milliwatts(self, figure: Figure, profile: ProfileName) -> Int {
 }
 
 // The least and the most that the block may shed, in milliwatts.
-fn Model.exact_limits(self, block: ModelBlock, profile: ProfileName) -> (Int, Int) {
-  target = @milliwatts(block.target, profile)
-  tolerance = @milliwatts(block.tolerance, profile)
+fn Model.exact_limits(self, block: BlockName, profile: ProfileName) -> (Int, Int) {
+  figures = @overrides.get((block, profile)) else (@blocks[block].target, @blocks[block].tolerance)
+  target = @milliwatts(figures.0, profile)
+  tolerance = @milliwatts(figures.1, profile)
   (target - tolerance, target + tolerance)
 }
 
 // The block's low and high, in kilowatts.
-fn Model.limits(self, block: ModelBlock, profile: ProfileName) -> (Int, Int) {
+fn Model.limits(self, block: BlockName, profile: ProfileName) -> (Int, Int) {
   (least, most) = @exact_limits(block, profile)
   low = least / 1_000_000 + if least % 1_000_000 > 0 { 1 } else { 0 }
   (low, most / 1_000_000)
@@ -269,9 +287,9 @@ pub fn Model.breaches(self) -> List<Text> {
   for name, block in @blocks {
     for profile in @profiles {
       total = @sheds(block, profile)
-      (least, most) = @exact_limits(block, profile)
+      (least, most) = @exact_limits(name, profile)
       if least <= total * @unit * 1_000_000 <= most { continue }
-      (low, high) = @limits(block, profile)
+      (low, high) = @limits(name, profile)
       band = "{decimal(low)} {decimal(high)}"
       breaches.push("ERR out_of_tolerance {name.name} {profile.name} {@mw(total)} {band}")
     }
@@ -314,6 +332,12 @@ fn Model.answers(self) -> List<(Text, List<Text>)> {
     ]
     block_list.push("{name.name} {lines[0]}")
     lines.append(@profiles.map(profile => "sheds {profile.name} {@mw(@sheds(block, profile))}"))
+    for profile in @profiles {
+      (target, tolerance) = @overrides.get((name, profile)) else continue
+      figures = "target {@spell_figure(target)} tolerance {@spell_figure(tolerance)}"
+      lines.push("override {profile.name} {figures}")
+    }
+
     lines.append(block.feeders.map(feeder => "feeder {feeder.name}").sorted())
     answers.push(("SHOW BLOCK {name.name}", lines))
   }

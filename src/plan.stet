@@ -3,7 +3,7 @@ import bytes { Bytes }
 import ./figures { Figures }
 import ./meaning {
   can_make, is_cause, is_effect, is_stopped_by, leads_to, load_of, may_change_block,
-  may_change_load, may_relocate, place_of, unprotects,
+  may_change_load, may_change_override, may_relocate, override_of, place_of, unprotects,
 }
 import ./refusal { Refusal }
 import ./values { Load, Name, Place }
@@ -21,7 +21,8 @@ pub fn Feeder.is_in(self, block: Name) -> Bool { @place is :block(name) and name
 pub type Plan {
   pub readonly profiles: List<Name> = [],
   pub readonly feeders: Map<Name, Feeder> = Map(),
-  pub readonly blocks: Map<Name, Figures> = Map(),
+  pub readonly blocks: Map<Name, Figures> = Map(),                // Each has its ordinary figures.
+  pub readonly overrides: Map<Name, Map<Name, Figures>> = Map(),  // by block, and then by profile
 }
   claim @feeders.size <= max_feeders
   // No profile is listed twice, so a profile's name picks out one load.
@@ -35,18 +36,25 @@ pub type Plan {
   claim every _, feeder in @feeders {
     if feeder.place is :block(name) { @blocks.has(name) }
   }
+  // No override outlives its block or its profile, so a name that's registered again has none.
+  // allow(slow-guard): Each override is looked for among at most 300 profiles.
+  claim every block, by_profile in @overrides {
+    @blocks.has(block) and every profile, _ in by_profile { @profiles.has(profile) }
+  }
 
 pub type Edit =
   | add_profile(name: Name, load_by_feeder: Map<Name, Load>)
   | add_feeder(name: Name, load_by_profile: Map<Name, Load>)
   | set_load(feeder: Name, profile: Name, load: Load)
   | set_block(name: Name, block: Figures)
+  | set_override(block: Name, profile: Name, figures: Figures)
   | move(feeder: Name, from: Name?, to: Name?)  // none means no block.
   | protect(feeder: Name)
   | unprotect(feeder: Name)
   | remove_profile(Name)
   | remove_feeder(Name)
   | remove_block(Name)
+  | remove_override(block: Name, profile: Name)
 
 pub Plan is Bytes { is_saved = true }
 pub Edit is Bytes { is_saved = true }
@@ -61,7 +69,27 @@ pub fn Plan.block(self, name: Name) -> Figures fails Refusal {
   @blocks.get(name) else fail Refusal.unknown(:block, name)
 }
 
-pub fn Plan.has_shares(self) -> Bool { @blocks.any((_, figures) => figures.has_share()) }
+pub fn Plan.override(self, block: Name, profile: Name) -> Figures? {
+  (try @overrides.get(block)).get(profile)
+}
+
+// Returns the figures that the block is held to under each profile, in the order of the profiles.
+pub fn Plan.figures_in_force(self, block: Name) -> List<Figures> {
+  require @blocks.has(block)
+  claim result.size == @profiles.size
+  claim every index, profile in @profiles {
+    result[index] == (override_of(self, block, profile) else @blocks[block])
+  }
+
+  ordinary = @blocks[block]
+  by_profile = @overrides.get(block) else return List.filled(@profiles.size, ordinary)
+  @profiles.map(profile => by_profile.get(profile) else ordinary)
+}
+
+pub fn Plan.has_shares(self) -> Bool {
+  @blocks.any((_, figures) => figures.has_share())
+    or @overrides.any((_, by_profile) => by_profile.any((_, figures) => figures.has_share()))
+}
 
 fn Plan.profile_index(self, name: Name) -> Size fails Refusal {
   @profiles.find(name) else fail Refusal.unknown(:profile, name)
@@ -105,6 +133,18 @@ pub fn Plan.after(self, edits: [Edit]) -> Plan fails Refusal {
     every block: Name {
       if not edits.any(step => may_change_block(step, block)) {
         result.blocks.get(block) == @blocks.get(block)
+      }
+    }
+  }
+
+  // **Overrides.** A block's override under a profile stays as it was, or stays absent, unless an
+  // edit sets or removes that very one, or removes that block or that profile.
+  claim if succeeds {
+    every block: Name {
+      every profile: Name {
+        if not edits.any(step => may_change_override(step, block, profile)) {
+          override_of(result, block, profile) == override_of(self, block, profile)
+        }
       }
     }
   }
@@ -158,6 +198,15 @@ fn Plan.apply(edit self, step: Edit) fails Refusal {
     }
   }
 
+  // A block or a profile starts with no overrides, whatever had its name before.
+  claim if succeeds and step is :set_block(name, _) and not (old @blocks).has(name) {
+    every profile: Name { override_of(self, name, profile) is none }
+  }
+
+  claim if succeeds and step is :add_profile(name, _) {
+    every block: Name { override_of(self, block, name) is none }
+  }
+
   // A feeder ends up where it was sent.
   claim if succeeds and step is :protect(name) { place_of(self, name) == :protected }
   claim if succeeds and step is :move(name, _, to) {
@@ -173,12 +222,14 @@ fn Plan.apply(edit self, step: Edit) fails Refusal {
     :add_feeder(name, load_by_profile) => @add_feeder(name, load_by_profile)
     :set_load(feeder, profile, load) => @set_load(feeder, profile, load)
     :set_block(name, figures) => @set_block(name, figures)
+    :set_override(block, profile, figures) => @set_override(block, profile, figures)
     :move(feeder, from, to) => @relocate(feeder, @place_in(from), @place_in(to))
     :protect(feeder) => @relocate(feeder, :spare, :protected)
     :unprotect(feeder) => @relocate(feeder, :protected, :spare)
     :remove_profile(name) => @remove_profile(name)
     :remove_feeder(name) => @remove_feeder(name)
     :remove_block(name) => @remove_block(name)
+    :remove_override(block, profile) => @remove_override(block, profile)
   }
 }
 
@@ -254,6 +305,12 @@ fn Plan.set_block(edit self, name: Name, figures: Figures) fails Refusal {
   @blocks[name] = figures
 }
 
+fn Plan.set_override(edit self, block: Name, profile: Name, figures: Figures) fails Refusal {
+  _ = @block(block)
+  _ = @profile_index(profile)
+  @overrides.get_or_insert(block, Map())[profile] = figures
+}
+
 fn Plan.place_in(self, block: Name?) -> Place fails Refusal {
   name = block else return :spare
   _ = @block(name)
@@ -287,6 +344,7 @@ fn Plan.remove_profile(edit self, name: Name) fails Refusal {
   index = @profile_index(name)
   _ = @profiles.remove(index)
   for _, edit feeder in @feeders { _ = feeder.loads.remove(index) }
+  for _, edit by_profile in @overrides { _ = by_profile.swap_remove(name) }
 }
 
 // Only a spare feeder can go, so a removal doesn't change a block or end a protection.
@@ -299,4 +357,12 @@ fn Plan.remove_block(edit self, name: Name) fails Refusal {
   _ = @block(name)
   if @feeders.any((_, feeder) => feeder.is_in(name)) { fail Refusal.not_empty(name) }
   _ = @blocks.swap_remove(name)
+  _ = @overrides.swap_remove(name)
+}
+
+fn Plan.remove_override(edit self, block: Name, profile: Name) fails Refusal {
+  _ = @block(block)
+  _ = @profile_index(profile)
+  if @override(block, profile) is none { fail Refusal.no_override(block, profile) }
+  _ = @overrides[block].swap_remove(profile)
 }

@@ -25,8 +25,8 @@ pub fn parse(line: [u8]) -> Request fails BadLine {
   text = line.utf8() else fail BadLine.not_a_command
   match text.words().first() else "" {
     "LIST" | "SHOW" => :ask(parse_query(text) else fail BadLine.bad_query)
-    "PROFILE" | "FEEDER" | "LOAD" | "BLOCK" | "MOVE" | "PROTECT" | "UNPROTECT" | "REMOVE" =>
-      :propose(parse_proposal(text))
+    "PROFILE" | "FEEDER" | "LOAD" | "BLOCK" | "OVERRIDE" | "MOVE" | "PROTECT" | "UNPROTECT"
+      | "REMOVE" => :propose(parse_proposal(text))
     else => fail BadLine.not_a_command
   }
 }
@@ -61,6 +61,8 @@ fn parse_edit(text: Str) -> Edit? {
       :set_load(try Name.of(feeder), try Name.of(profile), try parse_load(load))
     ["BLOCK", name, target, tolerance] =>
       :set_block(try Name.of(name), try parse_figures(target, tolerance))
+    ["OVERRIDE", block, profile, target, tolerance] =>
+      :set_override(try Name.of(block), try Name.of(profile), try parse_figures(target, tolerance))
     ["MOVE", feeder, from, to] => {
       if not [from, to].all(word => word == no_block or Name.of(word) is not none) { return none }
       :move(try Name.of(feeder), Name.of(from), Name.of(to))
@@ -70,6 +72,8 @@ fn parse_edit(text: Str) -> Edit? {
     ["REMOVE", "PROFILE", name] => :remove_profile(try Name.of(name))
     ["REMOVE", "FEEDER", name] => :remove_feeder(try Name.of(name))
     ["REMOVE", "BLOCK", name] => :remove_block(try Name.of(name))
+    ["REMOVE", "OVERRIDE", block, profile] =>
+      :remove_override(try Name.of(block), try Name.of(profile))
     else => none
   }
 }

@@ -25,6 +25,13 @@ test "a malformed edit is reported by its position" {
     "BLOCK a 1 -1",
     "BLOCK a 5 % 1",
     "BLOCK a 5 %",
+    "OVERRIDE a p 1",
+    "OVERRIDE a 1 1",
+    "OVERRIDE a p 1 1 1",
+    "OVERRIDE - p 1 1",
+    "OVERRIDE a p 1 101%",
+    "REMOVE OVERRIDE a",
+    "REMOVE OVERRIDE a p 1 1",
     "LOAD a p 5%",
     "FEEDER a p=5%",
     "PROFILE p a=5%",

@@ -50,6 +50,12 @@ fn describe_block(plan: Plan, name: Name) -> List<Text> fails Refusal {
     lines.push("sheds {plan.profiles[index]} {format(total)}")
   }
 
+  for profile in plan.profiles {
+    if plan.override(name, profile) is some(figures) {
+      lines.push("override {profile} {describe_figures(figures)}")
+    }
+  }
+
   var members = List<Text>()
   for feeder_name, feeder in plan.feeders {
     if feeder.is_in(name) { members.push("feeder {feeder_name}") }

@@ -14,6 +14,7 @@ pub type Refusal =
   | missing_load(feeder: Name, profile: Name)
   | misplaced(feeder: Name, actual: Place)  // The feeder isn't where the edit needs it to be.
   | not_empty(block: Name)
+  | no_override(block: Name, profile: Name)
 
 // The words that follow ERR in the reply.
 pub fn Refusal.words(self) -> Text {
@@ -26,5 +27,6 @@ pub fn Refusal.words(self) -> Text {
     :missing_load(feeder, profile) => "missing_load {feeder} {profile}"
     :misplaced(feeder, actual) => "misplaced {feeder} {actual.words()}"
     :not_empty(block) => "not_empty {block}"
+    :no_override(block, profile) => "no_override {block} {profile}"
   }
 }

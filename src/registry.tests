@@ -135,6 +135,14 @@ test "every pair of edits of any kinds gets the model's verdict" {
     :block_with(:b, :percent(:third), :units(1)),
   ])
 
+  steps.append([
+    :override(:a, :p, :percent(:quarter), :units(1)),
+    :override(:b, :q, :units(0), :units(0)),
+    :override(:b, :s, :units(0), :percent(:whole)),
+    :remove_override(:a, :p),
+    :remove_override(:b, :s),
+  ])
+
   steps.append([:profile_for(:s, Set.of([:f, :g, :i])), :feeder_for(:h, Set.of([:r, :p]))])
 
   for first in steps {
@@ -196,4 +204,61 @@ test "shares of the largest demand are exact" {
     registry_with("PROFILE p;" + List.filled_by(20_000, i => "FEEDER f{i} p=1000000").join(";"))
   expect refusal_of(registry, "BLOCK a 100% 99.999%")
     == "ERR out_of_tolerance a p 0 200000 39999800000"
+}
+
+// ## Overrides
+
+test "an override replaces the ordinary figures under its own profile, and only there" {
+  var registry = registry_with("{grid}; OVERRIDE a summer 1 1; OVERRIDE a summer 50% 12%")
+  expect run(edit registry, "LOAD mill summer 14") == "OK 2"
+  expect refusal_of(registry, "LOAD mill winter 16") == "ERR out_of_tolerance a winter 24 18 22"
+  expect refusal_of(registry, "LOAD port summer 15") == "ERR out_of_tolerance b summer 24 18 22"
+  expect refusal_of(registry, "LOAD farm summer 18")
+    == "ERR out_of_tolerance a summer 24 24.321 39.68"
+  expect refusal_of(registry, "REMOVE OVERRIDE a summer")
+    == "ERR out_of_tolerance a summer 24 18 22"
+}
+
+test "an override needs a registered block and profile, and only one that exists can be removed" {
+  registry = registry_with("{grid}; OVERRIDE a summer 20 1")
+  for (line, reply) in [
+    ("OVERRIDE c dawn 1 1", "ERR unknown block c"),
+    ("OVERRIDE a dawn 1 1", "ERR unknown profile dawn"),
+    ("REMOVE OVERRIDE c dawn", "ERR unknown block c"),
+    ("REMOVE OVERRIDE a dawn", "ERR unknown profile dawn"),
+    ("REMOVE OVERRIDE a winter", "ERR no_override a winter"),
+    ("REMOVE OVERRIDE b summer", "ERR no_override b summer"),
+    ("REMOVE OVERRIDE a summer; REMOVE OVERRIDE a summer", "ERR no_override a summer"),
+  ] {
+    expect refusal_of(registry, line) == reply
+  }
+}
+
+// Every pair has figures of its own, so that an override that strayed would show.
+test "overrides stay with their blocks and profiles as others come and go" {
+  var (registry, plain) = both_opened(Scale.fraction.kilowatts)
+  var setup: List<Step> = [:move(:f, :a, none), :block(:a, 0, 1)]
+  var changes = List<List<Step>>()
+  for profile in [ProfileName.r, :p, :q] {
+    setup.push(:override(:a, profile, :units(Int(profile)), :units(5)))
+    setup.push(:override(:b, profile, :units(Int(profile)), :units(6)))
+    changes.append([
+      [:remove_profile(profile)],
+      [:profile(profile, 0)],
+      [:remove_profile(profile), :profile(profile, 1)],
+      [:remove_override(:a, profile)],
+    ])
+  }
+
+  changes.append([[:remove_block(:a)], [:block(:a, 0, 2)], [:remove_block(:a), :block(:a, 0, 3)]])
+  propose_to_both(edit registry, edit plain, setup)
+  expect registry.revision == 2
+
+  for first in changes {
+    for second in changes {
+      var real = copy registry, modeled = copy plain
+      propose_to_both(edit real, edit modeled, first)
+      propose_to_both(edit real, edit modeled, second)
+    }
+  }
 }

@@ -1,6 +1,6 @@
 // What each block sheds, and whether that's close enough to its target.
-import ./figures { allows, is_band }
-import ./meaning { load_of, place_of }
+import ./figures { Figures, allows, is_band }
+import ./meaning { load_of, override_of, place_of }
 import ./plan { Feeder, Plan }
 import ./refusal { Breach }
 import ./values { Load, Megawatts, Name }
@@ -29,10 +29,18 @@ spec fn kilowatts_drawn(feeder: Feeder, profile: Int) -> Int {
   if feeder.loads.get(profile) is some(load) { load.units } else { 0 }
 }
 
+spec fn in_force(plan: Plan, block: Name, ordinary: Figures, profile: Name) -> Figures {
+  override_of(plan, block, profile) else ordinary
+}
+
 pub spec fn is_within_tolerance(plan: Plan) -> Bool {
-  every name, figures in plan.blocks {
+  every name, ordinary in plan.blocks {
     every profile in 0..plan.profiles.size {
-      allows(figures, kilowatts_demanded(plan, profile), kilowatts_shed(plan, name, profile))
+      allows(
+        in_force(plan, name, ordinary, plan.profiles[profile]),
+        kilowatts_demanded(plan, profile),
+        kilowatts_shed(plan, name, profile),
+      )
     }
   }
 }
@@ -55,12 +63,17 @@ spec fn named_contribution(plan: Plan, feeder: Name, block: Name, profile: Name)
 
 // Whether the plan has this breach, with these very figures.
 pub spec fn has_breach(plan: Plan, breach: Breach) -> Bool {
-  plan.blocks.get(breach.block) is some(figures)
+  plan.blocks.get(breach.block) is some(ordinary)
     and not (breach.low <= breach.total <= breach.high)
     and any profile in 0..plan.profiles.size {
       plan.profiles[profile] == breach.profile
         and breach.total.units == kilowatts_shed(plan, breach.block, profile)
-        and is_band(figures, kilowatts_demanded(plan, profile), breach.low.units, breach.high.units)
+        and is_band(
+          in_force(plan, breach.block, ordinary, breach.profile),
+          kilowatts_demanded(plan, profile),
+          breach.low.units,
+          breach.high.units,
+        )
     }
 }
 
@@ -171,9 +184,10 @@ pub fn find_breach(plan: Plan) -> Breach? {
     List.filled(plan.profiles.size, Megawatts(0))
   }
 
-  for name, figures in plan.blocks {
+  for name, _ in plan.blocks {
+    figures = plan.figures_in_force(name)
     for index, total in by_block[name] {
-      (low, high) = figures.band(demand[index])
+      (low, high) = figures[index].band(demand[index])
       if total < low or total > high {
         return Breach { block: name, profile: plan.profiles[index], total, low, high }
       }
