@@ -309,6 +309,10 @@ pub fn Model.replies(self, revision: Int) -> Map<Text, Text> {
     replies["SHOW BLOCK {name.name}"] = "ERR unknown block {name.name}"
   }
 
+  for name in ProfileName.all {
+    replies["SHOW PROFILE {name.name}"] = "ERR unknown profile {name.name}"
+  }
+
   for (question, lines) in @answers() {
     replies[question] = "OK {revision} {lines.size}\n{lines.join("\n")}".trim_end()
   }
@@ -342,8 +346,41 @@ fn Model.answers(self) -> List<(Text, List<Text>)> {
     answers.push(("SHOW BLOCK {name.name}", lines))
   }
 
+  for profile in @profiles {
+    answers.push(("SHOW PROFILE {profile.name}", @profile_lines(profile)))
+  }
+
+  answers.push(("LIST MARGINS", BlockName.all.filter_map(name => @margin_line(name))))
   answers.push(("LIST PROFILES", @profiles.map(profile => "{profile.name}")))
   answers.push(("LIST FEEDERS", feeder_list))
   answers.push(("LIST BLOCKS", block_list))
   answers
+}
+
+fn Model.profile_lines(self, profile: ProfileName) -> List<Text> {
+  var lines: List<Text> = ["demand {@mw(@demand(profile))}"]
+  for name in BlockName.all {
+    total = @sheds(@blocks.get(name) else continue, profile)
+    (low, high) = @limits(name, profile)
+    lines.push("block {name.name} sheds {@mw(total)} low {decimal(low)} high {decimal(high)}")
+  }
+
+  lines
+}
+
+fn Model.margin_line(self, name: BlockName) -> Text? {
+  block = try @blocks.get(name)
+  var line: Text? = none, nearest = 0
+  for profile in @profiles {
+    (low, high) = @limits(name, profile)
+    for limit in [low, high] {
+      distance = (@sheds(block, profile) * @unit - limit).abs()
+      if line is none or distance < nearest {
+        nearest = distance
+        line = "{name.name} {profile.name} {decimal(distance)}"
+      }
+    }
+  }
+
+  line
 }

@@ -91,7 +91,7 @@ pub fn Plan.has_shares(self) -> Bool {
     or @overrides.any((_, by_profile) => by_profile.any((_, figures) => figures.has_share()))
 }
 
-fn Plan.profile_index(self, name: Name) -> Size fails Refusal {
+pub fn Plan.profile_index(self, name: Name) -> Size fails Refusal {
   @profiles.find(name) else fail Refusal.unknown(:profile, name)
 }
 

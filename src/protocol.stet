@@ -36,6 +36,8 @@ fn parse_query(text: Str) -> Query? {
     ["LIST", "PROFILES"] => :list_profiles
     ["LIST", "FEEDERS"] => :list_feeders
     ["LIST", "BLOCKS"] => :list_blocks
+    ["LIST", "MARGINS"] => :list_margins
+    ["SHOW", "PROFILE", name] => :show_profile(try Name.of(name))
     ["SHOW", "BLOCK", name] => :show_block(try Name.of(name))
     ["SHOW", "FEEDER", name] => :show_feeder(try Name.of(name))
     else => none

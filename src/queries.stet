@@ -3,10 +3,17 @@ import ./figures { Figures }
 import ./plan { Plan }
 import ./refusal { Refusal }
 import ./registry { Registry }
-import ./shedding
+import ./shedding { Standing }
 import ./values { Name, format }
 
-pub type Query = list_profiles | list_feeders | list_blocks | show_feeder(Name) | show_block(Name)
+pub type Query =
+  | list_profiles
+  | list_feeders
+  | list_blocks
+  | list_margins
+  | show_profile(Name)
+  | show_feeder(Name)
+  | show_block(Name)
 
 // `room` is the size of the longest reply that the planner's connection has memory for.
 pub data Question { query: Query, room: Int }
@@ -31,9 +38,33 @@ fn reply_lines(plan: Plan, query: Query) -> List<Text> fails Refusal {
     :list_profiles => plan.profiles.map(name => "{name}")
     :list_feeders => plan.feeders.map((name, feeder) => "{name} {feeder.place.words()}").sorted()
     :list_blocks => plan.blocks.map((name, block) => "{name} {describe_figures(block)}").sorted()
+    :list_margins => describe_margins(plan)
+    :show_profile(name) => describe_profile(plan, name)
     :show_feeder(name) => describe_feeder(plan, name)
     :show_block(name) => describe_block(plan, name)
   }
+}
+
+fn describe_margins(plan: Plan) -> List<Text> {
+  var lines = List<Text>()
+  for block, standings in shedding.standings_by_block(plan) {
+    index = shedding.tightest(standings) else continue  // There are no profiles.
+    lines.push("{block} {plan.profiles[index]} {format(standings[index].margin())}")
+  }
+
+  lines.sorted()
+}
+
+fn describe_profile(plan: Plan, name: Name) -> List<Text> fails Refusal {
+  index = plan.profile_index(name)
+  var blocks = List<Text>()
+  for block, standings in shedding.standings_by_block(plan) {
+    Standing { total, low, high } = standings[index]
+    blocks.push("block {block} sheds {format(total)} low {format(low)} high {format(high)}")
+  }
+
+  lines: List<Text> = ["demand {format(shedding.demands(plan)[index])}"]
+  lines + blocks.sorted()
 }
 
 fn describe_feeder(plan: Plan, name: Name) -> List<Text> fails Refusal {

@@ -5,6 +5,9 @@ import ./plan { Feeder, Plan }
 import ./refusal { Breach }
 import ./values { Load, Megawatts, Name }
 
+// What one block sheds under one profile, and the least and the most that it may shed there.
+pub data Standing { total: Megawatts, low: Megawatts, high: Megawatts }
+
 // ## The rule, as the spec gives it
 // These count in kilowatts, and share no code with the functions that they judge.
 
@@ -61,20 +64,25 @@ spec fn named_contribution(plan: Plan, feeder: Name, block: Name, profile: Name)
   }
 }
 
+// Whether these are the block's true total, low and high under that profile.
+spec fn is_standing(plan: Plan, block: Name, profile: Int, standing: Standing) -> Bool {
+  plan.blocks.get(block) is some(ordinary)
+    and plan.profiles.get(profile) is some(name)
+    and standing.total.units == kilowatts_shed(plan, block, profile)
+    and is_band(
+      in_force(plan, block, ordinary, name),
+      kilowatts_demanded(plan, profile),
+      standing.low.units,
+      standing.high.units,
+    )
+}
+
 // Whether the plan has this breach, with these very figures.
 pub spec fn has_breach(plan: Plan, breach: Breach) -> Bool {
-  plan.blocks.get(breach.block) is some(ordinary)
-    and not (breach.low <= breach.total <= breach.high)
-    and any profile in 0..plan.profiles.size {
-      plan.profiles[profile] == breach.profile
-        and breach.total.units == kilowatts_shed(plan, breach.block, profile)
-        and is_band(
-          in_force(plan, breach.block, ordinary, breach.profile),
-          kilowatts_demanded(plan, profile),
-          breach.low.units,
-          breach.high.units,
-        )
-    }
+  standing = Standing { total: breach.total, low: breach.low, high: breach.high }
+  not (breach.low <= breach.total <= breach.high) and any profile in 0..plan.profiles.size {
+    plan.profiles[profile] == breach.profile and is_standing(plan, breach.block, profile, standing)
+  }
 }
 
 // ## The code
@@ -136,7 +144,7 @@ fn totals_by_block(plan: Plan) -> Map<Name, List<Megawatts>> {
 }
 
 // Returns the demand under each profile, in the order of the plan's profiles.
-fn demands(plan: Plan) -> List<Megawatts> {
+pub fn demands(plan: Plan) -> List<Megawatts> {
   claim result.size == plan.profiles.size
   claim every profile in 0..result.size {
     result[profile].units == kilowatts_demanded(plan, profile)
@@ -170,12 +178,19 @@ fn add_loads(edit sums: List<Megawatts>, loads: [Load]) {
   for profile, load in loads { sums[profile] += load }
 }
 
-// Returns a block and profile that are out of tolerance, or none if there aren't any.
-pub fn find_breach(plan: Plan) -> Breach? {
-  claim (result is none) == is_within_tolerance(plan)
-  claim if result is some(breach) { has_breach(plan, breach) }
+// Returns each block's standing under each profile, in the order of the plan's profiles. Verdicts
+// and answers both come from here, so planners are shown the limits that they're held to.
+pub fn standings_by_block(plan: Plan) -> Map<Name, List<Standing>> {
+  claim every block, _ in plan.blocks { result.has(block) }
+  claim every block, standings in result {
+    plan.blocks.has(block) and standings.size == plan.profiles.size
+  }
 
-  by_block = totals_by_block(plan)
+  claim every block, standings in result {
+    every profile in 0..standings.size { is_standing(plan, block, profile, standings[profile]) }
+  }
+
+  sums = totals_by_block(plan)
 
   // Demand takes a second pass over every load, and no band depends on it unless there's a share.
   demand = if plan.has_shares() {
@@ -184,15 +199,43 @@ pub fn find_breach(plan: Plan) -> Breach? {
     List.filled(plan.profiles.size, Megawatts(0))
   }
 
+  var by_block = Map<Name, List<Standing>>()
   for name, _ in plan.blocks {
-    figures = plan.figures_in_force(name)
-    for index, total in by_block[name] {
-      (low, high) = figures[index].band(demand[index])
+    by_block[name] = standings_of(sums[name], plan.figures_in_force(name), demand)
+  }
+
+  by_block
+}
+
+// Each of these lists has one item for each profile.
+fn standings_of(sums: [Megawatts], figures: [Figures], demand: [Megawatts]) -> List<Standing> {
+  List.filled_by(sums.size, profile => {
+    (low, high) = figures[profile].band(demand[profile])
+    Standing { total: sums[profile], low, high }
+  })
+}
+
+// Returns a block and profile that are out of tolerance, or none if there aren't any.
+pub fn find_breach(plan: Plan) -> Breach? {
+  claim (result is none) == is_within_tolerance(plan)
+  claim if result is some(breach) { has_breach(plan, breach) }
+
+  for block, standings in standings_by_block(plan) {
+    for index, standing in standings {
+      Standing { total, low, high } = standing
       if total < low or total > high {
-        return Breach { block: name, profile: plan.profiles[index], total, low, high }
+        return Breach { block, profile: plan.profiles[index], total, low, high }
       }
     }
   }
 
   none
+}
+
+// How near the total is to its low or its high.
+pub fn Standing.margin(self) -> Megawatts { min(@total - @low, @high - @total) }
+
+// Returns the position of the standing with the least margin, which is the first in a tie.
+pub fn tightest(standings: [Standing]) -> Size? {
+  standings.find_min_by(standing => standing.margin())
 }
