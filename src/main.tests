@@ -57,7 +57,10 @@ test "a shutdown doesn't wait for an idle planner" {
 // ## Crashes and bad disks
 
 const questions: List<Text> = ["LIST FEEDERS", "SHOW BLOCK a", "SHOW BLOCK b", "SHOW FEEDER farm"]
-const swap = "MOVE mill a b; MOVE port b a; PROTECT farm; LOAD farm winter 3"
+
+const swap =
+  "MOVE mill a b; MOVE port b a; PROTECT farm; LOAD farm winter 3;" + "OVERRIDE b summer 50% 5%"
+
 const swap_back = "MOVE mill b a; MOVE port a b"
 
 fn served_map(connection: Str) -> List<Text> { questions.map(line => send(connection, line)) }
@@ -93,6 +96,23 @@ test "however the server ends, it comes back with the last acknowledged map" {
     expect send("second", swap_back) == "OK 3"
     restart(each(Ending.all))
     expect served_map("third") == map_after([swap, swap_back])
+  })
+}
+
+test "however the server ends, shares and overrides come back with their own blocks and profiles" {
+  sizing = "BLOCK a 47.5% 2.5%; OVERRIDE a summer 20 0.001%; OVERRIDE b winter 46% 1"
+  reordering = "REMOVE PROFILE winter; PROFILE winter mill=12 town=8 port=11 mall=9 farm=2 pump=1"
+  with_server(() => {
+    expect send("first", grid) == "OK 1"
+    expect send("first", sizing) == "OK 2"
+    restart(each(Ending.all))
+    expect served_map("second") == map_after([sizing])
+
+    expect send("second", reordering) == "OK 3"
+    restart(each(Ending.all))
+    expect served_map("third") == map_after([sizing, reordering])
+    expect send("third", "REMOVE OVERRIDE b winter") == "ERR no_override b winter"
+    expect send("third", "LOAD mill summer 10.001") == "ERR out_of_tolerance a summer 20.001 20 20"
   })
 }
 

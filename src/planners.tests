@@ -157,3 +157,17 @@ test "swaps, new loads and new targets at once never leave a block out of tolera
     [:block(:b, 1, 0), :load(:g, :p, 1), :load(:g, :q, 1)],
   ])
 }
+
+// Under p, b sheds 2 MW. That's within 1 MW of half the demand of 5 MW, but not of half of 8 MW.
+test "of a new share and a rise in demand that don't fit together, exactly one is accepted" {
+  refusals = race([[:override(:b, :p, :percent(:half), :units(1))], [:load(:i, :p, 4)]])
+  expect refusals == ["ERR out_of_tolerance b p 2 3 5"]
+}
+
+test "an override that races with the renewal of its profile is never left on the wrong one" {
+  _ = race([
+    [:override(:a, :q, :percent(:quarter), :units(2))],
+    [:remove_profile(:p), :profile(:p, 1)],
+    [:override(:b, :p, :units(0), :percent(:whole))],
+  ])
+}

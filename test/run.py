@@ -166,7 +166,9 @@ def memory_to_spare():
     with no limit would give to one planner. Each # stands for a planner's number."""
     requests = [
         "LIST PROFILES", "LIST BLOCKS", "LIST FEEDERS", "SHOW BLOCK a", "SHOW FEEDER f0", "SHOW BLOCK none",
+        "LIST MARGINS", "SHOW PROFILE peak",
         "FEEDER new# peak=1", "LOAD new# peak 2", "BLOCK b# 0 5", "MOVE new# - b#", "MOVE new# b# -",
+        "OVERRIDE b# peak 0% 5%", "REMOVE OVERRIDE b# peak",
         "PROTECT new#", "UNPROTECT new#", "REMOVE FEEDER new#", "REMOVE BLOCK b#", "PROFILE night",
         "REMOVE PROFILE night", "MOVE f0 a -", "LIST", "LOAD", ";".join(["MOVE f0 a a"] * 500),
     ]
@@ -209,6 +211,7 @@ def many_blocks():
     night = "PROFILE night " + " ".join(f"f{i}=1" for i in range(20_000))
     lines = [
         "LIST PROFILES", "LIST BLOCKS", "LIST FEEDERS", "SHOW BLOCK b0", "SHOW FEEDER f0",
+        "LIST MARGINS", "SHOW PROFILE peak", "OVERRIDE b0 peak 0% 100%", "REMOVE OVERRIDE b0 peak",
         "LOAD f0 peak 2", "MOVE f0 b0 -", "PROTECT f0", "UNPROTECT f0", "REMOVE FEEDER f0",
         "FEEDER f0 peak=1", "MOVE f0 - b0", "BLOCK empty 0 0", "REMOVE BLOCK empty", night, "REMOVE PROFILE night",
     ]
@@ -274,6 +277,47 @@ def largest_registry():
         planners = send_together(process, ["LIST FEEDERS"] * 100, finish=False)
         with ThreadPoolExecutor(100) as pool:
             assert list(pool.map(read_listing, planners)) == [listing_size] * 100
+
+    every_override(feeders, blocks, profiles + ["last"])
+
+
+def every_override(feeders, blocks, profiles):
+    """Gives each block of the largest registry an override under each profile, in the memory that
+    README.md asks for. A block sheds 100 MW of 50,000, and its tolerance is least under its own profile."""
+
+    def tolerance(block, profile):
+        return "0.001%" if profile == block % 300 else "1"
+
+    def expect_whole(planner):
+        margins = [f"{name} {profiles[i % 300]} 0.5" for i, name in enumerate(blocks)]
+        assert planner.ask("LIST MARGINS") == sorted(margins)
+        assert planner.ask("SHOW PROFILE last") == ["demand 50000"] + sorted(
+            f"block {name} sheds 100 " + ("low 99.5 high 100.5" if i == 299 else "low 99 high 101")
+            for i, name in enumerate(blocks)
+        )
+        assert planner.ask(f"SHOW BLOCK {blocks[7]}")[301:601] == [
+            f"override {name} target 0.2% tolerance {tolerance(7, j)}" for j, name in enumerate(profiles)
+        ]
+
+    overrides = [
+        f"OVERRIDE {block} {profile} 0.2% {tolerance(i, j)}"
+        for i, block in enumerate(blocks)
+        for j, profile in enumerate(profiles)
+    ]
+    with server("large", memory="384M") as process:
+        planner = Planner()
+        with timed("override everything"):
+            for at in range(0, len(overrides), 10_000):
+                planner.accept(";".join(overrides[at : at + 10_000]))
+        with timed("change one load, with every override"):
+            refusal = planner.send(f"LOAD {feeders[0]} last 3.503")
+        assert refusal == f"ERR out_of_tolerance {blocks[1]} last 101.003 99.003 101.002", refusal
+        expect_whole(planner)
+        process.terminate()
+        assert process.wait(60) == 0, "the server didn't stop cleanly"
+
+    with timed("start with every override and read"), server("large", memory="384M"):
+        expect_whole(Planner())
 
 
 many_planners()
