@@ -5,8 +5,11 @@ import ./plan { Feeder, Plan }
 import ./refusal { Breach }
 import ./values { Load, Megawatts, Name }
 
+// A band reaches up to twice the largest demand.
+pub type Total = Megawatts where -40_000_000_000 <= it <= 40_000_000_000
+
 // What one block sheds under one profile, and the least and the most that it may shed there.
-pub data Standing { total: Megawatts, low: Megawatts, high: Megawatts }
+pub data Standing { total: Total, low: Total, high: Total }
 
 // ## The rule, as the spec gives it
 // These count in kilowatts, and share no code with the functions that they judge.
@@ -65,23 +68,37 @@ spec fn named_contribution(plan: Plan, feeder: Name, block: Name, profile: Name)
 }
 
 // Whether these are the block's true total, low and high under that profile.
-spec fn is_standing(plan: Plan, block: Name, profile: Int, standing: Standing) -> Bool {
+spec fn is_standing(
+  plan: Plan,
+  block: Name,
+  profile: Int,
+  total: Megawatts,
+  low: Megawatts,
+  high: Megawatts,
+) -> Bool {
   plan.blocks.get(block) is some(ordinary)
     and plan.profiles.get(profile) is some(name)
-    and standing.total.units == kilowatts_shed(plan, block, profile)
+    and total.units == kilowatts_shed(plan, block, profile)
     and is_band(
       in_force(plan, block, ordinary, name),
       kilowatts_demanded(plan, profile),
-      standing.low.units,
-      standing.high.units,
+      low.units,
+      high.units,
     )
+}
+
+// How far inside its band the total is, from the nearer end.
+spec fn distance(standing: Standing) -> Int {
+  above_low = standing.total.units - standing.low.units
+  below_high = standing.high.units - standing.total.units
+  if above_low < below_high { above_low } else { below_high }
 }
 
 // Whether the plan has this breach, with these very figures.
 pub spec fn has_breach(plan: Plan, breach: Breach) -> Bool {
-  standing = Standing { total: breach.total, low: breach.low, high: breach.high }
   not (breach.low <= breach.total <= breach.high) and any profile in 0..plan.profiles.size {
-    plan.profiles[profile] == breach.profile and is_standing(plan, breach.block, profile, standing)
+    plan.profiles[profile] == breach.profile
+      and is_standing(plan, breach.block, profile, breach.total, breach.low, breach.high)
   }
 }
 
@@ -108,7 +125,10 @@ fn totals_by_block(plan: Plan) -> Map<Name, List<Megawatts>> {
   claim every block, _ in plan.blocks { result.has(block) }
   claim every _, sums in result { sums.size == plan.profiles.size }
   claim every block, sums in result {
-    every profile in 0..sums.size { sums[profile].units == kilowatts_shed(plan, block, profile) }
+    every profile in 0..sums.size {
+      sums[profile].units == kilowatts_shed(plan, block, profile)
+        and sums[profile].units.abs() <= 20_000 * 1_000_000_000
+    }
   }
 
   var by_block = Map<Name, List<Megawatts>>()
@@ -187,7 +207,10 @@ pub fn standings_by_block(plan: Plan) -> Map<Name, List<Standing>> {
   }
 
   claim every block, standings in result {
-    every profile in 0..standings.size { is_standing(plan, block, profile, standings[profile]) }
+    every profile in 0..standings.size {
+      Standing { total, low, high } = standings[profile]
+      is_standing(plan, block, profile, total, low, high)
+    }
   }
 
   sums = totals_by_block(plan)
@@ -207,8 +230,11 @@ pub fn standings_by_block(plan: Plan) -> Map<Name, List<Standing>> {
   by_block
 }
 
-// Each of these lists has one item for each profile.
 fn standings_of(sums: [Megawatts], figures: [Figures], demand: [Megawatts]) -> List<Standing> {
+  require figures.size == sums.size and demand.size == sums.size
+  proved require every total in sums { total.units.abs() <= 20_000 * 1_000_000_000 }
+  proved require every total in demand { total.units.abs() <= 20_000 * 1_000_000_000 }
+
   List.filled_by(sums.size, profile => {
     (low, high) = figures[profile].band(demand[profile])
     Standing { total: sums[profile], low, high }
@@ -220,7 +246,12 @@ pub fn find_breach(plan: Plan) -> Breach? {
   claim (result is none) == is_within_tolerance(plan)
   claim if result is some(breach) { has_breach(plan, breach) }
 
-  for block, standings in standings_by_block(plan) {
+  by_block = standings_by_block(plan)
+  for block, standings in by_block {
+    invariant every name, done in by_block {
+      _rest.has(name) or every standing in done { standing.low <= standing.total <= standing.high }
+    }
+
     for index, standing in standings {
       Standing { total, low, high } = standing
       if total < low or total > high {
@@ -229,13 +260,31 @@ pub fn find_breach(plan: Plan) -> Breach? {
     }
   }
 
+  prove every name, _ in plan.blocks {
+    every profile in 0..plan.profiles.size {
+      Standing { total, low, high } = by_block[name][profile]
+      low <= total <= high and is_standing(plan, name, profile, total, low, high)
+    }
+  }
+
   none
 }
 
 // How near the total is to its low or its high.
-pub fn Standing.margin(self) -> Megawatts { min(@total - @low, @high - @total) }
+pub fn Standing.margin(self) -> Megawatts {
+  claim result.units == distance(self)
+
+  min(@total - @low, @high - @total)
+}
 
 // Returns the position of the standing with the least margin, which is the first in a tie.
 pub fn tightest(standings: [Standing]) -> Size? {
+  claim (result is none) == standings.is_empty()
+  claim if result is some(index) {
+    index < standings.size
+      and (every other in standings { distance(standings[index]) <= distance(other) })
+      and (every earlier in 0..index { distance(standings[index]) < distance(standings[earlier]) })
+  }
+
   standings.find_min_by(standing => standing.margin())
 }
