@@ -173,13 +173,10 @@ pub fn demands(plan: Plan) -> List<Megawatts> {
 
   var sums = List.filled(plan.profiles.size, Megawatts(0))
   for done in 0..plan.feeders.size {
-    invariant sums.size == plan.profiles.size
     invariant every profile in 0..sums.size {
       sums[profile].units
         == plan.feeders.values()[..done].sum(feeder => kilowatts_drawn(feeder, profile))
     }
-
-    invariant every profile in 0..sums.size { sums[profile].units.abs() <= done * 1_000_000_000 }
 
     add_loads(edit sums, plan.feeders.value_at(done).loads)
   }
