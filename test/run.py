@@ -97,17 +97,18 @@ def data_from_before_shares():
     Path("old/state_machine.0").write_bytes(b"\n" + b"-" * 62 + b"\n")
     Path("old/state_machine.1").write_bytes(b"\n" * 46 + snapshot)
 
-    # Each round opens what the one before left, and saves it again at a clean stop.
-    for revision in [4, 5]:
+    # The first round is killed, which leaves a new log after the old snapshot. The others stop cleanly.
+    for revision in [4, 5, 6]:
         with server("old") as process:
             planner = Planner()
             assert planner.ask("LIST BLOCKS") == ["a target 20 tolerance 2.5", "b target 0.001 tolerance 1000000"]
             assert planner.ask("LIST FEEDERS") == ["farm spare", "hospital protected", "mill block a", "town block a"]
             assert planner.ask("SHOW FEEDER farm") == ["spare", "load winter 2", "load summer -2"]
             assert planner.ask("SHOW BLOCK a")[1:] == ["sheds winter 20", "sheds summer 20.5", "feeder mill", "feeder town"]
-            assert planner.accept("MOVE farm - -") == revision
-            process.terminate()
-            assert process.wait(60) == 0, "the server didn't stop cleanly"
+            assert planner.accept("BLOCK b 0.001 1000000") == revision
+            if revision > 4:
+                process.terminate()
+                assert process.wait(60) == 0, "the server didn't stop cleanly"
 
 
 def full_server():
