@@ -2,7 +2,8 @@
 
 A TCP server that holds the authoritative map of feeders to load-shedding blocks. It accepts a change
 only if every block still sheds its target, give or take its tolerance, under every load profile, and
-no protected feeder is in a block. A change is on disk before it's acknowledged.
+no protected feeder is in a block. A target or a tolerance is megawatts or a share of demand, and a
+block can have figures of its own under any profile. A change is on disk before it's acknowledged.
 
 ## Running it
 
@@ -12,7 +13,9 @@ no protected feeder is in a block. A change is on disk before it's acknowledged.
 There's no sign-in or encryption, so listen only where everyone is a planner. Once the folder has
 data, set `DATA_THERE=1`, and the server will refuse to start empty on a mistyped path. Stop it with
 SIGTERM before you upgrade, since a new build won't replay the log that a killed one left behind.
-Allow it 256 MB of memory if the quotas may fill, or it may be unable to save its state at SIGTERM.
+Data from before shares and overrides opens as it is, but those builds can't read what this one saves.
+Allow it 256 MB of memory if the quotas may fill, and 384 MB if they do and most blocks also have an
+override under most profiles. With less, it may be unable to save its state at SIGTERM.
 
 Connect with any line client, such as `nc 127.0.0.1 7000`, and send the lines marked `>`:
 
@@ -44,28 +47,42 @@ Each request is one line. Names have 1 to 64 ASCII letters, digits and `-_./`, a
 or digit. Case matters. Power is in megawatts, up to 1,000,000, with at most three decimals. A feeder
 that exports power has a negative load.
 
+A profile's **demand** is the sum of every feeder's load under it, whether in a block, spare or
+protected. A target or a tolerance is a **figure**, which is megawatts or a share of demand, as in
+`BLOCK A 5% 0.5%` or `BLOCK A 5% 3`. A share is from 0 to 100, with at most three decimals and `%`
+directly after it. Any share of a negative demand is 0.
+
+Under each profile, a block is held to its **override** there, or else to its ordinary figures. Its
+*low* is the exact target minus the exact tolerance, rounded up to a kilowatt, and its *high* is their
+sum, rounded down. If low is above high, no total fits.
+
 A **proposal** is one or more edits with `;` between them. They're made in order, and accepted or
-refused together, and only the final map has to be within tolerance. The reply is `OK revision`, where
-the revision counts the accepted proposals.
+refused together, and only the final map has to be within tolerance, at the demand that it ends with.
+So a change to any feeder can be refused over a block that the proposal never names. The reply is
+`OK revision`, where the revision counts the accepted proposals.
 
 | Edit | What it does |
 |-|-|
 | `PROFILE name feeder=MW …` | Registers a profile, with a load for every feeder |
 | `FEEDER name profile=MW …` | Registers a feeder, with a load under every profile. It starts *spare*, in no block |
 | `LOAD feeder profile MW` | Changes one load |
-| `BLOCK name target tolerance` | Creates a block, or changes its figures. Fill a new one in the same proposal |
+| `BLOCK name target tolerance` | Creates a block, or changes its ordinary figures and keeps its overrides. Fill a new one in the same proposal |
+| `OVERRIDE block profile target tolerance` | Gives a block its own figures under that profile, in place of any earlier override |
+| `REMOVE OVERRIDE block profile` | Brings the ordinary figures back under that profile |
 | `MOVE feeder from to` | Moves a feeder between blocks, if it's still in `from`. `-` means no block |
 | `PROTECT feeder`, `UNPROTECT feeder` | Protects a spare feeder, or makes a protected one spare |
-| `REMOVE PROFILE name`, `REMOVE FEEDER name`, `REMOVE BLOCK name` | Removes a profile, a spare feeder or an empty block |
+| `REMOVE PROFILE name`, `REMOVE FEEDER name`, `REMOVE BLOCK name` | Removes a profile, a spare feeder or an empty block. A profile's or a block's overrides go with it |
 
 A **question** is answered by `OK revision count`, and then that many lines. A *place* is `spare`,
 `protected` or `block name`.
 
 | Question | Its lines |
 |-|-|
-| `SHOW BLOCK name` | `target MW tolerance MW`, then `sheds profile MW` for each profile, then `feeder name` for each feeder |
+| `SHOW BLOCK name` | `target figure tolerance figure`, then `sheds profile MW` for each profile, `override profile target figure tolerance figure` for each override, and `feeder name` for each feeder |
+| `SHOW PROFILE name` | `demand MW`, then `block name sheds MW low MW high MW` for each block |
 | `SHOW FEEDER name` | Its place, then `load profile MW` for each profile |
-| `LIST BLOCKS` | `name target MW tolerance MW` for each |
+| `LIST BLOCKS` | `name target figure tolerance figure` for each, with its ordinary figures |
+| `LIST MARGINS` | `block profile MW` for each block: the profile under which its total is nearest its low or high, and how near. A tie goes to the profile registered first. With no profiles there are no lines |
 | `LIST FEEDERS` | `name place` for each, which is the whole map |
 | `LIST PROFILES` | Each name |
 
@@ -75,6 +92,7 @@ A **question** is answered by `OK revision count`, and then that many lines. A *
 | `misplaced feeder place` | The feeder is in that place, and not where the edit needs it |
 | `missing_load feeder profile` | A registration left out that load |
 | `unknown kind name`, `exists kind name`, `not_empty block` | The name isn't registered, is already, or still has feeders |
+| `no_override block profile` | Both are registered, but there's no such override to remove |
 | `too_many kind` | The quotas are 20,000 feeders, 500 blocks, 300 profiles, and 50,000 edits in a line |
 | `bad_edit position`, `bad_query` | The line is malformed. The first edit is at position 1 |
 | `unavailable` | The server is short of disk or memory, or is stopping. Try again later |
@@ -86,22 +104,31 @@ Apart from `outcome_unknown`, an error means that nothing changed.
 ## What's proved
 
 These are proved for every map and every proposal. src/meaning.stet says what each edit means, and
-src/shedding.stet has the tolerance.
-- After every accepted proposal, each block is within its tolerance under every profile. The server
-  checks that on every proposal, and the check is proved to add up the right loads exactly.
+src/figures.stet and src/shedding.stet have the tolerance.
+- After every accepted proposal, each block is within the exact target and tolerance in force under
+  every profile, at the demand as it then stands. The server checks that on every proposal, and the
+  check is proved to add up the right loads exactly, for the block and for demand.
+- A low and a high are rounded as described above, so a total lies between them just when it's within
+  the exact figures. Verdicts, `SHOW PROFILE` and `LIST MARGINS` all read one table of totals, lows and
+  highs, which is proved right, as is the choice of a block's nearest profile. Turning those into an
+  answer's lines is only tested.
+- An override applies only to the block and profile that it was given for. It stays until it's replaced
+  or removed, or its block or profile is, and a block or profile that's registered again has none.
 - A proposal is accepted exactly when each of its edits can be made in turn, within the quotas of
   feeders, blocks and profiles, and the map that they make is within tolerance. So a MOVE with the
   wrong `from` is refused, and so is a registration with a load missing or left over.
 - An accepted proposal makes every edit, in order, and adds one to the revision. Each edit records
-  just the place, loads, target or tolerance that it gives, and a new feeder starts spare.
+  just the place, loads, figures or override that it gives, and a new feeder starts spare.
 - A proposal changes only what it names. Every other place, load, target and tolerance stays as it
   was, and each load stays with its own profile as others are added or removed.
 - A refused proposal changes nothing, and the refusal is true. It gives a real reason why the first
-  impossible edit can't be made, or else a block and profile that break, with the true total.
+  impossible edit can't be made, or else a block and profile that break, with the true total, low
+  and high.
 - A protected feeder stays protected unless a proposal unprotects that very feeder. No feeder is in
   two blocks, or is both protected and in a block.
-- Every feeder has a load under every profile, no profile is listed twice, and no feeder is in a block
-  that doesn't exist. These and the tolerances are also checked whenever a snapshot is loaded.
+- Every feeder has a load under every profile, no profile is listed twice, and no feeder or override
+  names a block or profile that doesn't exist. These and the tolerances are also checked whenever a
+  snapshot is loaded.
 
 The proofs are about the map in memory, once a line has been read as edits. Reading the line, wording
 the reply, answering questions and keeping the map across a restart are only tested.
@@ -115,6 +142,8 @@ the reply, answering questions and keeping the map across a restart are only tes
   proposal is half saved. Those run in simulation, with one planner and with several waiting at once,
   and test/run.py also kills the built server. Damage to saved files is another matter: if a killed
   server's log loses its end, the next start goes on without those changes, and only logs a warning.
+- That overrides keep their blocks and profiles across a restart, and that data from before shares
+  opens with the same map and revision. test/run.py has files that such a build saved.
 - That no answer or refusal shows a map that a power failure then undoes. The engine documents one
   exception, which isn't tested: a sync fails, the server crashes, and it restarts on a full disk.
 - That planners who work at once see one history, in which every map is within tolerance.
@@ -125,5 +154,6 @@ the reply, answering questions and keeping the map across a restart are only tes
   slower with the same feeders in more blocks.
 
 Each proposal copies and checks the whole map, while other requests wait. With every quota full, that
-takes about 40 ms, so send a bulk update as a few long lines. A line that removes tens of thousands of
-blocks can take seconds.
+takes about 40 ms, or twice that with shares and every override, so send a bulk update as a few long
+lines. `SHOW PROFILE` and `LIST MARGINS` add up the whole map too. A line that removes tens of thousands
+of blocks can take seconds.
