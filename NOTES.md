@@ -1,13 +1,20 @@
 # Notes
 
 ## Open questions about the spec
-None. The owner has decided the earlier ones, and those in REVIEWS.md, as the program behaves. Their
+- **May a protected feeder be merged into another?** The ticket for `MERGE` says that the first feeder
+  needn't be freed, and doesn't mention protection. Merging a protected one would end its protection
+  unasked, and could put a hospital's load in a block, so rule 2 wins: the reply is
+  `ERR misplaced feeder protected`, as for `REMOVE FEEDER`. That's so even if the second feeder is
+  protected too. A planner who means it sends `UNPROTECT feeder; MERGE feeder into`.
+
+The owner has decided the earlier ones, and those in REVIEWS.md, as the program behaves. Their
 answers are below, under "Decided by the owner".
 
 ## Rules that must always hold
 1. Under every profile, every block sheds the exact target in force there, give or take the exact
    tolerance, at the demand as it now stands. Demand counts every feeder, even a spare or protected one.
-2. A protected feeder is never in a block, and stays protected until a planner says otherwise.
+2. A protected feeder is never in a block, and stays protected until a planner says otherwise. So it
+   can't be removed, or merged into another.
 3. No feeder is in two blocks.
 4. A refused proposal changes nothing. If it's refused over a tolerance, it names a block and a
    profile that really would have broken, and any other refusal gives a true cause too.
@@ -19,7 +26,10 @@ answers are below, under "Decided by the owner".
    added or removed, and after any restart. A name that's registered again starts with none.
 9. The low and high that a planner is shown are the ones enforced. Low is rounded up to a kilowatt and
    high is rounded down, and nothing else is rounded.
-10. Data that was saved at a clean stop, before there were shares, opens with the same map and revision.
+10. Data that an earlier build saved at a clean stop opens with the same map and revision.
+11. A merge neither loses any load nor counts it twice. Every profile's demand is the same after it, to
+    the kilowatt.
+12. A merge changes no third feeder, and no block's figures or overrides.
 
 ## Other rules that a planner would notice
 - Both ends of a tolerance are inside it. A target or a tolerance can't be negative.
@@ -33,6 +43,10 @@ answers are below, under "Decided by the owner".
   So may the number in a share, as in `+5%`, `.5%` or `1e1%`.
 - An override is kept even if it equals the block's ordinary figures, and then doesn't follow them.
 - If an override names both an unknown block and an unknown profile, the refusal names the block.
+- A feeder may be merged into a protected one, which stays protected.
+- A `MERGE` that names one feeder twice is `bad_edit` even if that feeder isn't registered. Its other
+  causes come in this order: `unknown` for the first feeder, and for the second, `misplaced`, `too_large`.
+- Each merge's sums have to be within 1,000,000 MW, even if a later edit would bring them back.
 - A line may end in LF or CR LF. A blank line gets no reply, and one with no ending is never run.
 - Requests may be sent without waiting, and are answered in order. A refusal doesn't stop later ones.
 - A connection is closed after an hour of silence, or if one line takes five minutes to arrive.
