@@ -1,5 +1,5 @@
 #!/usr/bin/env python3
-# Runs the built server on real sockets and a real disk: many planners and a kill, an older build's
+# Runs the built server on real sockets and a real disk: many planners and a kill, older builds'
 # data, a full server, one with a memory limit, many blocks, and then the largest registry that the
 # quotas allow. The test runner sets PROGRAM and PORT.
 import os
@@ -109,6 +109,30 @@ def data_from_before_shares():
             if revision > 4:
                 process.terminate()
                 assert process.wait(60) == 0, "the server didn't stop cleanly"
+
+
+def data_from_before_merges():
+    """These are the files that the last build without MERGE left at a clean stop."""
+    snapshot = bytes.fromhex(
+        "363730333937343435202332203236350a0a343035323038303731392030205382d9708eb984fd7306b3ceb71ecd6246"
+        "77696e7465724673756d6d6572624161624673756d6d65728300003a5e28ba02c1e45d19c409c1e45d19204e62416183"
+        "00003a5e28ba02c1f155198813c1f1551a084c0168446d696c6c82fcba2afae902e02e1027c16e56416144746f776e82"
+        "fcba2afae902401f0429c16e564161446661726d82fcba2afaed02d00730f8c04f3a48686f73706974616c82fcba2afa"
+        "e902e803e803c0296c020a0a323138343231333439362031200a"
+    )
+    os.mkdir("unmerged")
+    Path("unmerged/state_machine.0").write_bytes(b"\n" + b"-" * 62 + b"\n")
+    Path("unmerged/state_machine.1").write_bytes(b"\n" * 47 + snapshot)
+
+    with server("unmerged"):
+        planner = Planner()
+        assert planner.ask("LIST FEEDERS") == ["farm spare", "hospital protected", "mill block a", "town block a"]
+        assert planner.ask("SHOW FEEDER farm") == ["spare", "load winter 2", "load summer -2"]
+        assert planner.ask("SHOW BLOCK a") == [
+            "target 85% tolerance 5%", "sheds winter 20", "sheds summer 20.5",
+            "override summer target 20 tolerance 2.5", "feeder mill", "feeder town",
+        ]
+        assert planner.accept("LOAD farm winter 2") == 3
 
 
 def full_server():
@@ -323,6 +347,7 @@ def every_override(feeders, blocks, profiles):
 
 many_planners()
 data_from_before_shares()
+data_from_before_merges()
 full_server()
 one_shot_planners()
 memory_to_spare()
