@@ -1,7 +1,7 @@
 // What each edit means, as README.md gives it. The claims in plan.stet hold the code to these
 // terms, so they call none of that code, and have their own copies of the quotas.
 import ./figures { Figures }
-import ./plan { Edit, Plan }
+import ./plan { Edit, Merger, Plan }
 import ./refusal { Refusal }
 import ./values { Load, Name, Place }
 
@@ -27,6 +27,13 @@ spec fn has_feeders(plan: Plan, block: Name) -> Bool {
   any _, feeder in plan.feeders { feeder.place == :block(block) }
 }
 
+// Whether the two feeders' loads under that profile come to more than 1,000,000 MW either way.
+spec fn is_too_large(plan: Plan, merger: Merger, profile: Name) -> Bool {
+  load_of(plan, merger.feeder, profile) is some(first)
+    and load_of(plan, merger.into, profile) is some(second)
+    and (first.units + second.units).abs() > 1_000_000_000
+}
+
 // ## When an edit can be made
 
 pub spec fn can_make(plan: Plan, step: Edit) -> Bool {
@@ -49,6 +56,10 @@ pub spec fn can_make(plan: Plan, step: Edit) -> Bool {
     :remove_profile(name) => plan.profiles.has(name)
     :remove_block(name) => plan.blocks.has(name) and not has_feeders(plan, name)
     :remove_override(block, profile) => override_of(plan, block, profile) is not none
+    :merge(merger) => plan.feeders.has(merger.feeder)
+      and plan.feeders.has(merger.into)
+      and place_of(plan, merger.feeder) != :protected
+      and (every profile in plan.profiles { not is_too_large(plan, merger, profile) })
   }
 }
 
@@ -56,7 +67,10 @@ pub spec fn can_make(plan: Plan, step: Edit) -> Bool {
 pub spec fn is_cause(plan: Plan, step: Edit, reason: Refusal) -> Bool {
   match reason {
     :out_of_tolerance(_) => false  // Only the plan that a whole proposal ends with is held to that.
-    :unknown(:feeder, name) => needs_feeder(step, name) and not plan.feeders.has(name)
+    // If neither of a merge's feeders is registered, the refusal names the first.
+    :unknown(:feeder, name) => needs_feeder(step, name)
+      and not plan.feeders.has(name)
+      and (if step is :merge(merger) and name == merger.into { plan.feeders.has(merger.feeder) })
     :unknown(:profile, name) => needs_profile(step, name) and not plan.profiles.has(name)
     :unknown(:block, name) => needs_block(step, name) and not plan.blocks.has(name)
     :exists(:feeder, name) => step is :add_feeder(new, _) and new == name and plan.feeders.has(name)
@@ -78,6 +92,8 @@ pub spec fn is_cause(plan: Plan, step: Edit, reason: Refusal) -> Bool {
       :move(name, from, _) => name == feeder and actual != place_for(from)
       :protect(name) | :remove_feeder(name) => name == feeder and actual != :spare
       :unprotect(name) => name == feeder and actual != :protected
+      :merge(merger) =>
+        merger.feeder == feeder and actual == :protected and plan.feeders.has(merger.into)
       else => false
     }
     :not_empty(block) => step == :remove_block(block) and has_feeders(plan, block)
@@ -86,6 +102,12 @@ pub spec fn is_cause(plan: Plan, step: Edit, reason: Refusal) -> Bool {
       and plan.blocks.has(block)
       and plan.profiles.has(profile)
       and override_of(plan, block, profile) is none
+    // It names the second feeder, and the earliest such profile.
+    :too_large(feeder, profile) => step is :merge(merger)
+      and merger.into == feeder
+      and is_too_large(plan, merger, profile)
+      and plan.profiles.find(profile) is some(at)
+      and (every earlier in 0..at { not is_too_large(plan, merger, plan.profiles[earlier]) })
   }
 }
 
@@ -93,6 +115,7 @@ spec fn needs_feeder(step: Edit, feeder: Name) -> Bool {
   match step {
     :add_profile(_, loads) => loads.has(feeder)
     :set_load(name, _, _) => name == feeder
+    :merge(merger) => merger.feeder == feeder or merger.into == feeder
     else => may_relocate(step, feeder)
   }
 }
@@ -126,8 +149,7 @@ pub spec fn is_effect(was: Plan, step: Edit, now: Plan) -> Bool {
     })
     and (every feeder: Name {
       every profile: Name {
-        load_of(now, feeder, profile)
-          == next_load(load_of(was, feeder, profile), step, feeder, profile)
+        load_of(now, feeder, profile) == next_load(was, step, feeder, profile)
       }
     })
     and (every block: Name {
@@ -155,18 +177,22 @@ spec fn next_place(was: Place?, step: Edit, feeder: Name) -> Place? {
     :move(name, _, to) if name == feeder => place_for(to)
     :protect(name) if name == feeder => :protected
     :remove_feeder(name) if name == feeder => none
+    :merge(merger) if merger.feeder == feeder => none
     else => was
   }
 }
 
-spec fn next_load(was: Load?, step: Edit, feeder: Name, profile: Name) -> Load? {
+spec fn next_load(was: Plan, step: Edit, feeder: Name, profile: Name) -> Load? {
   match step {
     :add_profile(name, loads) if name == profile => loads.get(feeder)
     :add_feeder(name, loads) if name == feeder => loads.get(profile)
     :set_load(name, under, load) if name == feeder and under == profile => load
     :remove_profile(name) if name == profile => none
     :remove_feeder(name) if name == feeder => none
-    else => was
+    :merge(merger) if merger.feeder == feeder => none
+    :merge(merger) if merger.into == feeder =>
+      Load.of((try load_of(was, merger.feeder, profile)) + (try load_of(was, feeder, profile)))
+    else => load_of(was, feeder, profile)
   }
 }
 
@@ -220,6 +246,7 @@ pub spec fn unprotects(step: Edit, feeder: Name) -> Bool {
 pub spec fn may_relocate(step: Edit, feeder: Name) -> Bool {
   match step {
     :move(name, _, _) | :protect(name) | :unprotect(name) | :remove_feeder(name) => name == feeder
+    :merge(merger) => merger.feeder == feeder
     else => false
   }
 }
@@ -229,6 +256,7 @@ pub spec fn may_change_load(step: Edit, feeder: Name, profile: Name) -> Bool {
     :add_feeder(name, _) | :remove_feeder(name) => name == feeder
     :add_profile(name, _) | :remove_profile(name) => name == profile
     :set_load(name, under, _) => name == feeder and under == profile
+    :merge(merger) => merger.feeder == feeder or merger.into == feeder
     else => false
   }
 }

@@ -42,6 +42,9 @@ pub type Plan {
     @blocks.has(block) and every profile, _ in by_profile { @profiles.has(profile) }
   }
 
+// `feeder` is retired, and `into` takes on its load.
+pub data Merger { feeder: Name, into: Name } where feeder != into
+
 pub type Edit =
   | add_profile(name: Name, load_by_feeder: Map<Name, Load>)
   | add_feeder(name: Name, load_by_profile: Map<Name, Load>)
@@ -55,6 +58,7 @@ pub type Edit =
   | remove_feeder(Name)
   | remove_block(Name)
   | remove_override(block: Name, profile: Name)
+  | merge(Merger)
 
 pub Plan is Bytes { is_saved = true }
 pub Edit is Bytes { is_saved = true }
@@ -230,6 +234,7 @@ fn Plan.apply(edit self, step: Edit) fails Refusal {
     :remove_feeder(name) => @remove_feeder(name)
     :remove_block(name) => @remove_block(name)
     :remove_override(block, profile) => @remove_override(block, profile)
+    :merge(merger) => @merge(merger)
   }
 }
 
@@ -296,6 +301,23 @@ fn Plan.set_load(edit self, name: Name, profile: Name, load: Load) fails Refusal
   _ = @feeder(name)
   index = @profile_index(profile)
   @feeders[name].loads[index] = load
+}
+
+fn Plan.merge(edit self, merger: Merger) fails Refusal {
+  retired = @feeder(merger.feeder)
+  kept = @feeder(merger.into)
+
+  // Only UNPROTECT ends a protection. Otherwise a merge could put a hospital's load in a block.
+  if retired.place is :protected { fail Refusal.misplaced(merger.feeder, :protected) }
+
+  var sums = List<Load>()
+  for at, profile in @profiles {
+    sum = retired.loads[at] + kept.loads[at]
+    sums.push(Load.of(sum) else fail Refusal.too_large(merger.into, profile))
+  }
+
+  @feeders[merger.into].loads = sums
+  _ = @feeders.swap_remove(merger.feeder)
 }
 
 // ## Blocks and their feeders

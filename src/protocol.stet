@@ -1,6 +1,6 @@
 // Turns a planner's line into a request. README.md describes the protocol.
 import ./figures { Figure, Figures, Percent, Share }
-import ./plan { Edit }
+import ./plan { Edit, Merger }
 import ./queries { Query }
 import ./registry { Proposal }
 import ./values { Amount, Load, Megawatts, Name }
@@ -26,7 +26,7 @@ pub fn parse(line: [u8]) -> Request fails BadLine {
   match text.words().first() else "" {
     "LIST" | "SHOW" => :ask(parse_query(text) else fail BadLine.bad_query)
     "PROFILE" | "FEEDER" | "LOAD" | "BLOCK" | "OVERRIDE" | "MOVE" | "PROTECT" | "UNPROTECT"
-      | "REMOVE" => :propose(parse_proposal(text))
+      | "MERGE" | "REMOVE" => :propose(parse_proposal(text))
     else => fail BadLine.not_a_command
   }
 }
@@ -71,6 +71,12 @@ fn parse_edit(text: Str) -> Edit? {
     }
     ["PROTECT", feeder] => :protect(try Name.of(feeder))
     ["UNPROTECT", feeder] => :unprotect(try Name.of(feeder))
+    ["MERGE", first, second] => {
+      feeder = try Name.of(first)
+      into = try Name.of(second)
+      if feeder == into { return none }
+      :merge(Merger { feeder, into })
+    }
     ["REMOVE", "PROFILE", name] => :remove_profile(try Name.of(name))
     ["REMOVE", "FEEDER", name] => :remove_feeder(try Name.of(name))
     ["REMOVE", "BLOCK", name] => :remove_block(try Name.of(name))

@@ -39,13 +39,19 @@ test "a malformed edit is reported by its position" {
     "MOVE f a ?",
     "MOVE f -- a",
     "MOVE - a b",
+    "MERGE",
+    "MERGE f",
+    "MERGE f f",
+    "MERGE f -",
+    "MERGE - f",
+    "MERGE f g h",
     "LIST FEEDERS",
   )
   expect parse("PROFILE p; {bad}; PROFILE q") fails :bad_edit(2)
 }
 
 test "no line makes the parser panic" (rest: List<u8>) {
-  verb = each("", "SHOW FEEDER ", "FEEDER a ", "LOAD a p ", "BLOCK a 5% ")
+  verb = each("", "SHOW FEEDER ", "FEEDER a ", "LOAD a p ", "BLOCK a 5% ", "MERGE a ")
   _ = parse(concat([verb, rest])) catch _ { return }
 }
 

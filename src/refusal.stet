@@ -15,6 +15,7 @@ pub type Refusal =
   | misplaced(feeder: Name, actual: Place)  // The feeder isn't where the edit needs it to be.
   | not_empty(block: Name)
   | no_override(block: Name, profile: Name)
+  | too_large(feeder: Name, profile: Name)  // A merge would take that load out of range.
 
 // The words that follow ERR in the reply.
 pub fn Refusal.words(self) -> Text {
@@ -28,5 +29,6 @@ pub fn Refusal.words(self) -> Text {
     :misplaced(feeder, actual) => "misplaced {feeder} {actual.words()}"
     :not_empty(block) => "not_empty {block}"
     :no_override(block, profile) => "no_override {block} {profile}"
+    :too_large(feeder, profile) => "too_large {feeder} {profile}"
   }
 }
