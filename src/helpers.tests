@@ -3,9 +3,14 @@ import ./protocol
 import ./queries
 import ./registry { Registry }
 
-// Runs a well-formed line, and returns its reply without the last newline.
+// Runs a line whose only flaw may be a bad edit, and returns its reply without the last newline.
 pub fn run(edit registry: Registry, line: Str) -> Text {
-  match protocol.parse(line) catch _ { panic("the test's line is malformed") } {
+  request = protocol.parse(line) catch e {
+    :bad_edit(position) = e else panic("the test's line is malformed")
+    return "ERR bad_edit {position}"
+  }
+
+  match request {
     :ask(query) => queries.reply(registry, query).trim_end()
     :propose(proposal) => {
       revision = registry.propose(proposal) catch reason { return "ERR {reason.words()}" }

@@ -40,6 +40,7 @@ pub type Step =
   | remove_feeder(FeederName)
   | remove_block(BlockName)
   | remove_override(BlockName, ProfileName)
+  | merge(FeederName, into: FeederName)
 
 pub data ModelBlock { target: Figure, tolerance: Figure, feeders: Set<FeederName> }
 
@@ -81,6 +82,12 @@ pub fn Model.attempt(self, steps: [Step]) -> Attempt {
   }
 
   if refusals.is_empty() { refusals = next.breaches() }
+
+  // A malformed line is refused before any of its edits is tried.
+  if steps.find_where(step => step is :merge(feeder, into) and feeder == into) is some(index) {
+    refusals = ["ERR bad_edit {index + 1}"]
+  }
+
   Attempt { line: edits.join("; "), refusals, next }
 }
 
@@ -124,6 +131,7 @@ fn Model.spell(self, step: Step) -> Text {
     :remove_feeder(name) => "REMOVE FEEDER {name.name}"
     :remove_block(name) => "REMOVE BLOCK {name.name}"
     :remove_override(block, profile) => "REMOVE OVERRIDE {block.name} {profile.name}"
+    :merge(feeder, into) => "MERGE {feeder.name} {into.name}"
   }
 }
 
@@ -172,6 +180,18 @@ fn Model.objections(self, step: Step) -> List<Text> {
       unknown = @need_block(block) + @need_profile(profile)
       if not unknown.is_empty() { return unknown }
       objection(not @overrides.has((block, profile)), "no_override {block.name} {profile.name}")
+    }
+    // For a merge it does say, so this gives just the first.
+    :merge(feeder, into) => {
+      unknown = @need_feeder(feeder) + @need_feeder(into)
+      if not unknown.is_empty() { return unknown.first_items(1) }
+      if @protected.has(feeder) { return ["misplaced {feeder.name} protected"] }
+      for profile in @profiles {
+        kilowatts = (@loads[(feeder, profile)] + @loads[(into, profile)]) * @unit
+        if kilowatts.abs() > 1_000_000_000 { return ["too_large {into.name} {profile.name}"] }
+      }
+
+      []
     }
   }
 }
@@ -232,6 +252,11 @@ fn Model.make(edit self, step: Step) {
     :remove_feeder(name) => _ = @feeders.swap_remove(name)
     :remove_block(name) => _ = @blocks.swap_remove(name)
     :remove_override(block, profile) => _ = @overrides.swap_remove((block, profile))
+    :merge(feeder, into) => {
+      for profile in @profiles { @loads[(into, profile)] += @loads[(feeder, profile)] }
+      for _, edit block in @blocks { _ = block.feeders.swap_remove(feeder) }
+      _ = @feeders.swap_remove(feeder)
+    }
   }
 
   @overrides = @overrides.filter((pair, _) => @blocks.has(pair.0) and @profiles.has(pair.1))

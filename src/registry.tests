@@ -144,6 +144,7 @@ test "every pair of edits of any kinds gets the model's verdict" {
   ])
 
   steps.append([:profile_for(:s, Set.of([:f, :g, :i])), :feeder_for(:h, Set.of([:r, :p]))])
+  steps.append([:merge(:h, :f), :merge(:f, :h), :merge(:g, :i), :merge(:i, :f), :merge(:h, :h)])
 
   for first in steps {
     for second in steps {
@@ -261,4 +262,39 @@ test "overrides stay with their blocks and profiles as others come and go" {
       propose_to_both(edit real, edit modeled, second)
     }
   }
+}
+
+// ## Merges
+
+// At the largest scale, three feeders' loads under q are too large for one.
+test "every pair of merges gets the model's verdict, together or one at a time" {
+  var (registry, plain) = both_opened(each(Scale.all).kilowatts)
+  propose_to_both(edit registry, edit plain, [
+    :block_with(:a, :percent(:half), :percent(:half)),
+    :override(:b, :q, :units(2), :units(2)),
+    :load(:f, :q, 4),
+    :load(:h, :q, 3),
+  ])
+  expect registry.revision == 2
+
+  merges = FeederName.all.flat_map(feeder => FeederName.all.map(into => Step.merge(feeder, into)))
+  for first in merges {
+    for second in merges {
+      var real = copy registry, modeled = copy plain
+      propose_to_both(edit real, edit modeled, [first, second])
+
+      real = copy registry
+      modeled = copy plain
+      propose_to_both(edit real, edit modeled, [first])
+      propose_to_both(edit real, edit modeled, [second])
+    }
+  }
+}
+
+test "a merge is held to the tolerance of the block that it leaves, and of the one that it joins" {
+  var registry = registry_with(grid)
+  expect refusal_of(registry, "MERGE town farm") == "ERR out_of_tolerance a winter 12 18 22"
+  expect refusal_of(registry, "MERGE pump mall") == "ERR out_of_tolerance b summer 22.001 18 22"
+  expect run(edit registry, "MERGE town mall; MOVE port b a; LOAD port winter 10; BLOCK b 18 1")
+    == "OK 2"
 }
