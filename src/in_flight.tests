@@ -7,12 +7,14 @@ import ./scenes { send, with_server }
 with scenarios
 
 // Each has several edits, so that half of one would show. The first two compete for h, the third
-// breaks a tolerance only after the first, and the last fits in any order.
+// breaks a tolerance only after the first, the fourth fits in any order, and the last merges away
+// the feeder that the third moves, unless that's still protected.
 const proposals: List<List<Step>> = [
   [:move(:h, none, :a), :load(:h, :p, 3)],
   [:protect(:h), :load(:h, :q, 4)],
   [:unprotect(:i), :move(:i, none, :a)],
   [:load(:g, :p, 3), :block(:b, 3, 2)],
+  [:load(:i, :q, 1), :merge(:i, :f)],
 ]
 
 const questions: List<Text> = ["LIST FEEDERS", "SHOW BLOCK a", "SHOW BLOCK b", "SHOW FEEDER h"]
@@ -123,7 +125,7 @@ test "while syncs are slow or fail, nobody is shown a map that a power failure t
   with_server(() => {
     open_registry()
     set_disk_fault(each(DiskFault.slow(1s), :error))
-    cut_after = each(500ms, 1500ms, 2500ms)
+    cut_after = each(600ms, 1500ms, 2500ms)
     (heard, _) = tasks.all(
       () => send_everything(100ms),
       () => {

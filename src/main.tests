@@ -116,6 +116,20 @@ test "however the server ends, shares and overrides come back with their own blo
   })
 }
 
+// If the merge were replayed on top of a snapshot that has it, the new farm would be merged too.
+test "however the server ends, a merge has been made just once" {
+  merging = "MERGE farm mill; FEEDER farm winter=-1 summer=1"
+  with_server(() => {
+    expect send("first", grid) == "OK 1"
+    expect send("first", merging) == "OK 2"
+    restart(each(Ending.all))
+    expect served_map("second") == map_after([merging])
+
+    restart(each(Ending.all))
+    expect served_map("third") == map_after([merging])
+  })
+}
+
 // This runs many times, with a crash, a power failure, a full disk or a failed sync at each write.
 test "whatever fails, a proposal is kept whole or not at all, and its reply is true" {
   with_server(() => {

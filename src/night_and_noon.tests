@@ -1,12 +1,8 @@
 // The cases of the ticket that added shares and overrides, in order, on one server.
 import server/scenarios { kill, start }
-import ./scenes { send, with_server }
+import ./scenes { expect_reply, with_server }
 
 with scenarios
-
-fn expect_reply(planner: Str, line: Str, reply: [Str]) {
-  expect send(planner, line) == reply.join("\n")
-}
 
 test "shares fit a block to a summer night, and an override to a midday that exports power" {
   with_server(() => {

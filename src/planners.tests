@@ -171,3 +171,15 @@ test "an override that races with the renewal of its profile is never left on th
     [:override(:b, :p, :units(0), :percent(:whole))],
   ])
 }
+
+// Each order leaves other loads in block a, and the watcher may only be shown true ones.
+test "a merge that races with changes to its loads adds them as they then are" {
+  refusals = race([[:merge(:h, :f)], [:load(:f, :p, 0)], [:load(:h, :q, 2)]])
+  expect refusals == [] or refusals == ["ERR unknown feeder h"]
+}
+
+test "when planners reach for one feeder, to merge it or to protect it, exactly one gets it" {
+  refusals = race([[:merge(:h, :f)], [:merge(:h, :i)], [:protect(:h)]])
+  expect refusals == ["ERR unknown feeder h", "ERR unknown feeder h"]
+    or refusals == ["ERR misplaced h protected", "ERR misplaced h protected"]
+}

@@ -11,3 +11,7 @@ pub fn with_server(scenario: fn()) {
 pub fn send(connection: Str, line: Str) -> Text {
   write_bytes(connection, "{line}\n", 10s).bytes().utf8_lossy().trim_end()
 }
+
+pub fn expect_reply(planner: Str, line: Str, reply: [Str]) {
+  expect send(planner, line) == reply.join("\n")
+}

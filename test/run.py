@@ -133,6 +133,10 @@ def data_from_before_merges():
             "override summer target 20 tolerance 2.5", "feeder mill", "feeder town",
         ]
         assert planner.accept("LOAD farm winter 2") == 3
+        assert planner.accept("MERGE town mill") == 4
+
+    with server("unmerged"):  # The first was killed.
+        assert Planner().ask("SHOW FEEDER mill") == ["block a", "load winter 20", "load summer 20.5"]
 
 
 def full_server():
@@ -194,7 +198,8 @@ def memory_to_spare():
         "LIST MARGINS", "SHOW PROFILE peak",
         "FEEDER new# peak=1", "LOAD new# peak 2", "BLOCK b# 0 5", "MOVE new# - b#", "MOVE new# b# -",
         "OVERRIDE b# peak 0% 5%", "REMOVE OVERRIDE b# peak",
-        "PROTECT new#", "UNPROTECT new#", "REMOVE FEEDER new#", "REMOVE BLOCK b#", "PROFILE night",
+        "PROTECT new#", "UNPROTECT new#", "FEEDER old# peak=1", "MERGE old# new#",
+        "REMOVE FEEDER new#", "REMOVE BLOCK b#", "PROFILE night",
         "REMOVE PROFILE night", "MOVE f0 a -", "LIST", "LOAD", ";".join(["MOVE f0 a a"] * 500),
     ]
 
@@ -239,6 +244,7 @@ def many_blocks():
         "LIST MARGINS", "SHOW PROFILE peak", "OVERRIDE b0 peak 0% 100%", "REMOVE OVERRIDE b0 peak",
         "LOAD f0 peak 2", "MOVE f0 b0 -", "PROTECT f0", "UNPROTECT f0", "REMOVE FEEDER f0",
         "FEEDER f0 peak=1", "MOVE f0 - b0", "BLOCK empty 0 0", "REMOVE BLOCK empty", night, "REMOVE PROFILE night",
+        "MERGE f1 f0; FEEDER f1 peak=1",
     ]
     few, many = best_times(18, lines), best_times(499, lines)
     slower = [line[:20] for line in lines if many[line] > 3 * few[line] + 0.005]
@@ -304,6 +310,7 @@ def largest_registry():
             assert list(pool.map(read_listing, planners)) == [listing_size] * 100
 
     every_override(feeders, blocks, profiles + ["last"])
+    merge_everything(feeders, blocks, profiles + ["last"])
 
 
 def every_override(feeders, blocks, profiles):
@@ -342,6 +349,27 @@ def every_override(feeders, blocks, profiles):
         assert process.wait(60) == 0, "the server didn't stop cleanly"
 
     with timed("start with every override and read"), server("large", memory="384M"):
+        expect_whole(Planner())
+
+
+def merge_everything(feeders, blocks, profiles):
+    """Merges each block's 40 feeders into one, in a single line, in the registry with every override."""
+
+    def expect_whole(planner):
+        assert planner.ask("LIST FEEDERS") == sorted(
+            f"{feeder} block {blocks[(i + 1) % 500]}" for i, feeder in enumerate(feeders[:500])
+        )
+        assert planner.ask(f"SHOW FEEDER {feeders[0]}")[1:] == [f"load {name} 100" for name in profiles]
+        assert (planner.ask("SHOW PROFILE last"), planner.ask("LIST MARGINS")) == standings
+
+    with server("large", memory="384M"):
+        planner = Planner()
+        standings = planner.ask("SHOW PROFILE last"), planner.ask("LIST MARGINS")
+        with timed("merge 19,500 feeders"):
+            planner.accept(";".join(f"MERGE {feeders[i]} {feeders[i - 500]}" for i in range(19_999, 499, -1)))
+        expect_whole(planner)
+
+    with timed("start after the merges and a kill, and read"), server("large", memory="384M"):
         expect_whole(Planner())
 
 
