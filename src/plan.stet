@@ -6,6 +6,7 @@ import ./meaning {
   may_change_load, may_change_override, may_relocate, override_of, place_of, unprotects,
 }
 import ./refusal { Refusal }
+import ./shedding { kilowatts_demanded }
 import ./values { Load, Name, Place }
 
 // Quotas, which bound the server's memory and the time that one proposal takes.
@@ -211,6 +212,24 @@ fn Plan.apply(edit self, step: Edit) fails Refusal {
     every block: Name { override_of(self, block, name) is none }
   }
 
+  // **Merges.** No load is lost or counted twice, so every profile's demand stays as it was.
+  claim if succeeds and step is :merge(_) {
+    every profile in 0..@profiles.size {
+      kilowatts_demanded(self, profile) == kilowatts_demanded(old self, profile)
+    }
+  }
+
+  // A merge leaves every third feeder, and every block's figures and overrides, as they were.
+  claim if succeeds and step is :merge(merger) {
+    (every other: Name {
+      if other != merger.feeder and other != merger.into {
+        @feeders.get(other) == (old @feeders).get(other)
+      }
+    })
+      and identical(@blocks, old @blocks)
+      and identical(@overrides, old @overrides)
+  }
+
   // A feeder ends up where it was sent.
   claim if succeeds and step is :protect(name) { place_of(self, name) == :protected }
   claim if succeeds and step is :move(name, _, to) {
@@ -304,6 +323,17 @@ fn Plan.set_load(edit self, name: Name, profile: Name, load: Load) fails Refusal
 }
 
 fn Plan.merge(edit self, merger: Merger) fails Refusal {
+  spec step = Edit.merge(merger)
+  claim succeeds == can_make(old self, step)
+  claim if succeeds { is_effect(old self, step, self) }
+  claim if fails reason {
+    is_cause(old self, step, reason) and identical(self, old self)
+  }
+
+  claim every profile in 0..@profiles.size {
+    kilowatts_demanded(self, profile) == kilowatts_demanded(old self, profile)
+  }
+
   retired = @feeder(merger.feeder)
   kept = @feeder(merger.into)
 
@@ -312,6 +342,11 @@ fn Plan.merge(edit self, merger: Merger) fails Refusal {
 
   var sums = List<Load>()
   for at, profile in @profiles {
+    invariant sums.size == at
+    invariant every i in 0..at {
+      sums[i].units == retired.loads[i].units + kept.loads[i].units
+    }
+
     sum = retired.loads[at] + kept.loads[at]
     sums.push(Load.of(sum) else fail Refusal.too_large(merger.into, profile))
   }

@@ -27,7 +27,7 @@ spec fn contribution(feeder: Feeder, block: Name, profile: Int) -> Int {
 }
 
 // Every feeder counts, wherever it is.
-spec fn kilowatts_demanded(plan: Plan, profile: Int) -> Int {
+pub spec fn kilowatts_demanded(plan: Plan, profile: Int) -> Int {
   plan.feeders.values().sum(feeder => kilowatts_drawn(feeder, profile))
 }
 
