@@ -71,6 +71,7 @@ So a change to any feeder can be refused over a block that the proposal never na
 | `REMOVE OVERRIDE block profile` | Brings the ordinary figures back under that profile |
 | `MOVE feeder from to` | Moves a feeder between blocks, if it's still in `from`. `-` means no block |
 | `PROTECT feeder`, `UNPROTECT feeder` | Protects a spare feeder, or makes a protected one spare |
+| `MERGE feeder into` | Adds the first feeder's load to the second's under every profile, and removes the first, which may be spare or in a block but not protected. The second keeps its name and its place |
 | `REMOVE PROFILE name`, `REMOVE FEEDER name`, `REMOVE BLOCK name` | Removes a profile, a spare feeder or an empty block. A profile's or a block's overrides go with it |
 
 A **question** is answered by `OK revision count`, and then that many lines. A *place* is `spare`,
@@ -93,8 +94,9 @@ A **question** is answered by `OK revision count`, and then that many lines. A *
 | `missing_load feeder profile` | A registration left out that load |
 | `unknown kind name`, `exists kind name`, `not_empty block` | The name isn't registered, is already, or still has feeders |
 | `no_override block profile` | Both are registered, but there's no such override to remove |
+| `too_large feeder profile` | A merge would take its second feeder's load beyond 1,000,000 MW either way. It names the earliest registered such profile |
 | `too_many kind` | The quotas are 20,000 feeders, 500 blocks, 300 profiles, and 50,000 edits in a line |
-| `bad_edit position`, `bad_query` | The line is malformed. The first edit is at position 1 |
+| `bad_edit position`, `bad_query` | The line is malformed, or a `MERGE` names one feeder twice. The first edit is at position 1 |
 | `unavailable` | The server is short of disk or memory, or is stopping. Try again later |
 | `outcome_unknown` | The proposal may have been saved. Look at the map, as you should if no reply comes |
 | `not_a_command`, `too_long`, `busy` | The first word is unknown or the line isn't UTF-8, the line is over 4 MiB, or the server has no room for the connection or no memory for its line or its answer. The connection is then closed |
@@ -119,13 +121,16 @@ src/figures.stet and src/shedding.stet have the tolerance.
   wrong `from` is refused, and so is a registration with a load missing or left over.
 - An accepted proposal makes every edit, in order, and adds one to the revision. Each edit records
   just the place, loads, figures or override that it gives, and a new feeder starts spare.
+- A merge gives the second feeder the exact sums of the loads as they then are, and removes the first.
+  Every profile's demand is the same after it, to the kilowatt. The second feeder's place, every third
+  feeder, and every block's figures and overrides stay as they were.
 - A proposal changes only what it names. Every other place, load, target and tolerance stays as it
   was, and each load stays with its own profile as others are added or removed.
 - A refused proposal changes nothing, and the refusal is true. It gives a real reason why the first
   impossible edit can't be made, or else a block and profile that break, with the true total, low
   and high.
-- A protected feeder stays protected unless a proposal unprotects that very feeder. No feeder is in
-  two blocks, or is both protected and in a block.
+- A protected feeder stays protected, and so can't be merged away, unless a proposal unprotects that
+  very feeder. No feeder is in two blocks, or is both protected and in a block.
 - Every feeder has a load under every profile, no profile is listed twice, and no feeder or override
   names a block or profile that doesn't exist. These and the tolerances are also checked whenever a
   snapshot is loaded.
@@ -142,8 +147,8 @@ the reply, answering questions and keeping the map across a restart are only tes
   proposal is half saved. Those run in simulation, with one planner and with several waiting at once,
   and test/run.py also kills the built server. Damage to saved files is another matter: if a killed
   server's log loses its end, the next start goes on without those changes, and only logs a warning.
-- That overrides keep their blocks and profiles across a restart, and that data from before shares
-  opens with the same map and revision. test/run.py has files that such a build saved.
+- That overrides keep their blocks and profiles across a restart, and that data from before shares,
+  or before merges, opens with the same map and revision. test/run.py has files that such builds saved.
 - That no answer or refusal shows a map that a power failure then undoes. The engine documents one
   exception, which isn't tested: a sync fails, the server crashes, and it restarts on a full disk.
 - That planners who work at once see one history, in which every map is within tolerance.
