@@ -48,3 +48,57 @@ Each stays as the program behaved at this review.
   avoid that.
 - **A failed sync, a crash, a start on a full disk and then a power failure** may undo what a question
   was told, according to the engine. I tried that at 160 moments in simulation, and couldn't make it happen.
+
+## 2027-01-07: a second review, after shares, overrides and MERGE
+
+I compared the built server with an exact model of my own, over 60,000 random proposals with 3,000
+accepted merges and 600 kills and restarts, and every verdict and answer agreed. I also tried odd numbers,
+shares and whitespace, 20 planners merging while the server was killed or stopped, data from the two
+earlier builds, a file that couldn't grow, a snapshot cut or changed at each byte, snapshots that break
+a rule, and the largest registry in the memory that README.md asks for. Only that last one found bugs.
+No acknowledged change was lost, even then.
+
+### Bugs found
+
+Both are also in the build from before MERGE. Both start from this registry: send `PROFILE p0` to
+`PROFILE p299` in one line, and then register feeders `f0` to `f19999`, 100 to a line.
+
+1. **With a full registry, the server crashes every few seconds in the memory that README.md asks for.**
+   - Input: start with `STET_MEMORY=256M`. Give feeder `i` a load of
+     `((i * 7919 + j * 104729) % 45001 - 5000) / 1000` under profile `j`, which is from -5 to 40 MW. Then
+     have one planner send `LOAD f0 p0 1` over and over, waiting for each reply.
+   - Right answer: `OK` each time, since README.md says that 256 MB is enough if the quotas fill. Even with
+     less, it only warns of a failed save at SIGTERM, or of `unavailable` or `busy`.
+   - What happened: after 3 s, and about 70 to 130 proposals, the server logged `task stopped: Memory` and
+     exited with 101, leaving the planner with no reply. It did that again after each restart, and at
+     SIGTERM too.
+   - It depends on the loads. Random ones in that range crash it too, but I saw no crash with every load
+     at 2.5, as in test/run.py. With the random loads, 64-letter names for feeders and profiles, and an
+     override for each of 500 blocks under every profile, it crashes the same way in the 384 MB that
+     README.md gives for that.
+2. **In that memory, SIGTERM can fail to save the state, and the next build then won't start.**
+   - Input: start with `STET_MEMORY=256M`, and make every load 2.5. Stop the server with SIGTERM and start
+     it again. Send `PROTECT nobody`, which is refused, and stop it with SIGTERM.
+   - Right answer: the state is saved, so that a new build opens it. README.md says to stop with SIGTERM
+     before an upgrade, and that saving may only fail with less than 256 MB.
+   - What happened: it logged `couldn't save a last snapshot`, and exited with 0. When the build from before
+     MERGE was stopped that way, today's refused the data with exit code 2. Starting and stopping the old
+     build again didn't help, until it was given 384 MB.
+   - I saw the same with 15,000 feeders, after 20 s of accepted `LOAD`s with other loads, and in 384 MB
+     with every override.
+
+I saw neither bug in 384 MB with no overrides, in 512 MB with every override, or with no limit.
+
+### For the owner to decide
+
+- **The longest line depends on memory, and README.md doesn't say so.** It allows 4 MiB, and advises long
+  lines for a bulk update. In 256 MB, a line of 4 MiB gets `ERR busy` after 30 s even from an empty server,
+  and a full registry takes lines of only about 2 MB.
+- **While such a line waits, other planners can get `busy` with memory to spare,** if they've closed their
+  sending side, as `nc -N` does. That happened to a line of 5,000 bytes on an empty server, and to
+  `LIST FEEDERS` on a full one. With the sending side open, both were answered at once.
+- **A repeated merge can add a load twice, if its proposal registers the name again.** Sent twice,
+  `MERGE b a; FEEDER b w=4` is accepted twice, and `a` gains 4 MW more the second time. That follows the
+  ticket, but a planner who resends after a lost reply isn't warned. A plain `MERGE` gets `unknown`.
+- **Merging a protected feeder** is still open, in NOTES.md. It's refused as that says, which I think is
+  the safe choice. `UNPROTECT h; MERGE h a` does put its load in `a`'s block.
