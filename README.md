@@ -106,16 +106,15 @@ Apart from `outcome_unknown`, an error means that nothing changed.
 ## What's proved
 
 These are proved for every map and every proposal. src/meaning.stet says what each edit means, and
-src/figures.stet and src/shedding.stet have the tolerance.
-- After every accepted proposal, each block is within the exact target and tolerance in force under
-  every profile, at the demand as it then stands. The server checks that on every proposal, and the
-  check is proved to add up the right loads exactly, for the block and for demand.
+src/figures.stet and src/shedding.stet say what it means to be within tolerance.
+- After every accepted proposal, each block is within its exact target and tolerance under every
+  profile, at the demand as it then stands. The server checks that on every proposal, and the check is
+  proved to add up the right loads exactly, for the block and for demand.
 - A low and a high are rounded as described above, so a total lies between them just when it's within
-  the exact figures. Verdicts, `SHOW PROFILE` and `LIST MARGINS` all read one table of totals, lows and
-  highs, which is proved right, as is the choice of a block's nearest profile. Turning those into an
-  answer's lines is only tested.
+  the exact figures. `SHOW PROFILE` and `LIST MARGINS` start from the same totals, lows and highs as that
+  check, and `LIST MARGINS` picks the profile where a block is nearest its low or high.
 - An override applies only to the block and profile that it was given for. It stays until it's replaced
-  or removed, or its block or profile is, and a block or profile that's registered again has none.
+  or removed, or its block or profile is removed. A block or profile that's registered again has none.
 - A proposal is accepted exactly when each of its edits can be made in turn, within the quotas of
   feeders, blocks and profiles, and the map that they make is within tolerance. So a MOVE with the
   wrong `from` is refused, and so is a registration with a load missing or left over.
@@ -129,14 +128,16 @@ src/figures.stet and src/shedding.stet have the tolerance.
 - A refused proposal changes nothing, and the refusal is true. It gives a real reason why the first
   impossible edit can't be made, or else a block and profile that break, with the true total, low
   and high.
-- A protected feeder stays protected, and so can't be merged away, unless a proposal unprotects that
+- A protected feeder stays protected, and can't be merged away, unless a proposal unprotects that
   very feeder. No feeder is in two blocks, or is both protected and in a block.
 - Every feeder has a load under every profile, no profile is listed twice, and no feeder or override
   names a block or profile that doesn't exist. These and the tolerances are also checked whenever a
   snapshot is loaded.
 
-The proofs are about the map in memory, once a line has been read as edits. Reading the line, wording
-the reply, answering questions and keeping the map across a restart are only tested.
+The proofs are about the map in memory, once a line has been read as edits. Reading the line, building
+the reply to a proposal or a question, and keeping the map across a restart are only tested. The proofs
+also assume enough memory and disk. A server that's short of either can turn away a good proposal, and
+one that's short of memory can crash.
 
 ## What's only tested
 
