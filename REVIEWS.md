@@ -102,3 +102,63 @@ I saw neither bug in 384 MB with no overrides, in 512 MB with every override, or
   ticket, but a planner who resends after a lost reply isn't warned. A plain `MERGE` gets `unknown`.
 - **Merging a protected feeder** is still open, in NOTES.md. It's refused as that says, which I think is
   the safe choice. `UNPROTECT h; MERGE h a` does put its load in `a`'s block.
+
+## 2027-01-07: a third review, where the second didn't look
+
+The code is as it was at the second review, so that review's two bugs are still open. I didn't repeat its
+comparison with a model. On the built server, I tried:
+- 390 runs with a disk error, a full disk or a kill aimed at one disk call after another, from a start
+  after a crash to SIGTERM, and lost or emptied data files with `DATA_THERE=1`
+- loads around each power of two, under 1 to 300 profiles, through a log and a snapshot
+- upgrading a full registry from both earlier builds, and going back to them with a small one
+- whether `busy` and `unavailable` really change nothing, with 400 planners at a full server, and with
+  3,000 waiting at SIGTERM
+- 300 planners sending bulk lines together, 200 who stall, 40,000 proposals that add and remove names,
+  blank lines against the five-minute limit, other signals, and odd options
+- a full registry that's used for longer, or whose profiles are added after its feeders
+
+Only that last one found bugs. No acknowledged change was lost, and no change was made after an error
+that says it wasn't.
+
+### Bugs found
+
+Both are close to the second review's bug 2, but the first does a different harm, and the second happens
+in the memory where that review saw none. In both, the feeders are `f0` to `f19999`, registered 100 to
+a line after a line of profiles, and every load starts at 2.5.
+
+1. **In the memory that README.md asks for, a full registry takes minutes to come back after a crash.**
+   - Input: start with `STET_MEMORY=256M`, and register the feeders under `p0` to `p299`. Stop the server
+     with SIGTERM and start it again. Send `LOAD f0 p0 1` to `LOAD f19999 p0 1`, one at a time, which
+     all get `OK`. Kill the server and start it again.
+   - Right answer: it's back in seconds, since README.md says that 256 MB is enough, and a control room
+     needs the map during a shortfall. With 384 MB, the same steps had it back in 1.6 s.
+   - What happened: it took 264 s to start listening, though the map was then at the right revision.
+     While it ran, it had logged `the state is too large to be saved whole` 155 times. The wait grows
+     with the number of proposals, and SIGTERM doesn't avoid it: another full registry took 34 s to
+     start after 3,000 `LOAD`s and a SIGTERM.
+2. **After a profile is added, SIGTERM fails to save even in 384 MB, and the next build won't start.**
+   - Input: start with `STET_MEMORY=384M`, and register the feeders under `p0` to `p298`. Send
+     `PROFILE p299 f0=2.5 … f19999=2.5`, which gets `OK`, and stop the server with SIGTERM. There are
+     no blocks or overrides.
+   - Right answer: the state is saved, so that a new build opens it. README.md asks for only 256 MB.
+   - What happened: it logged `couldn't save a last snapshot`, and exited with 0. When the build from
+     before MERGE was stopped that way, today's refused the data with exit code 2, and the same happened
+     the other way round. Starting and stopping the first build again didn't help, until it had accepted
+     a `LOAD` before the stop.
+   - I saw the same with 13,000 feeders in 256 MB. I also saw it in 512 MB, with varied loads, 64-letter
+     names for feeders and profiles, and an override for each of 500 blocks under the first 299 profiles.
+     That registry was saved in 640 MB, and the one with no overrides in 512 MB.
+
+### For the owner to decide
+
+- **A last line with no ending is dropped without a word,** as NOTES.md says. I sent
+  `FEEDER one`, a line feed and `PROTECT one`, and closed the sending side, as `nc -N` does with such a
+  file. The only reply was `OK`, and the feeder stayed spare. That keeps a line that was cut short from
+  running, but an `ERR` would tell the planner that a protection is missing.
+- **With a memory limit, a planner who pauses can be cut off well within the minute in NOTES.md.** In
+  256 MB, 60 planners each asked twice for a 2.7 MB `LIST FEEDERS`, and began to read after 15 s. For 33,
+  the connection ended partway through the first list, which only its count shows. One planner alone got
+  both lists, and so did all 60 with no limit. It's the server library's way of freeing memory.
+- **README.md doesn't say how to take a backup, and a copy of a running server's folder may not open.** If
+  the server saves a snapshot between the copying of its two files, the copy can be refused as damaged,
+  with exit code 4. It didn't open empty.
