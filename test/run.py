@@ -1,71 +1,18 @@
 #!/usr/bin/env python3
 # Runs the built server on real sockets and a real disk: many planners and a kill, older builds'
 # data, a full server, one with a memory limit, many blocks, and then the largest registry that the
-# quotas allow. The test runner sets PROGRAM and PORT.
+# quotas allow.
 import os
-import resource
 import signal
 import socket
 import subprocess
 import time
 from concurrent.futures import ThreadPoolExecutor
-from contextlib import contextmanager
 from pathlib import Path
 
-PROGRAM, PORT = os.environ["PROGRAM"], int(os.environ["PORT"])
+from harness import PORT, PROGRAM, Planner, server, stop, timed
+
 MAX_LINE = 4 << 20
-
-
-@contextmanager
-def server(folder, max_files=None, memory=None):
-    def limit_files():
-        resource.setrlimit(resource.RLIMIT_NOFILE, (max_files, max_files))
-
-    command = [PROGRAM, "--listen", f"127.0.0.1:{PORT}", "--data", folder]
-    settings = {**os.environ, "STET_MEMORY": memory} if memory else None
-    process = subprocess.Popen(
-        command, stdout=subprocess.PIPE, env=settings, preexec_fn=limit_files if max_files else None
-    )
-    try:
-        assert process.stdout.readline().startswith(b"listening"), "the server didn't start"
-        yield process
-    finally:
-        process.kill()
-        process.wait()
-
-
-class Planner:
-    def __init__(self):
-        self.socket = socket.create_connection(("127.0.0.1", PORT), timeout=120)
-        self.replies = self.socket.makefile("r")
-
-    def send(self, line):
-        self.socket.sendall(f"{line}\n".encode())
-        return self.replies.readline().rstrip("\n")
-
-    def leave(self):
-        """Hangs up, and waits for the server to do the same."""
-        self.socket.shutdown(socket.SHUT_WR)
-        assert self.replies.read() == ""
-        self.replies.close()
-        self.socket.close()
-
-    def accept(self, line):
-        reply = self.send(line)
-        assert reply.startswith("OK "), f"{line[:60]} gave {reply!r}"
-        return int(reply.split()[1])
-
-    def ask(self, line):
-        status, _revision, count = self.send(line).split()
-        assert status == "OK"
-        return [self.replies.readline().rstrip("\n") for _ in range(int(count))]
-
-
-@contextmanager
-def timed(what):
-    start = time.monotonic()
-    yield
-    print(f"{what}: {time.monotonic() - start:.3f} s", flush=True)
 
 
 def many_planners():
@@ -107,8 +54,7 @@ def data_from_before_shares():
             assert planner.ask("SHOW BLOCK a")[1:] == ["sheds winter 20", "sheds summer 20.5", "feeder mill", "feeder town"]
             assert planner.accept("BLOCK b 0.001 1000000") == revision
             if revision > 4:
-                process.terminate()
-                assert process.wait(60) == 0, "the server didn't stop cleanly"
+                stop(process)
 
 
 def data_from_before_merges():
@@ -292,8 +238,7 @@ def largest_registry():
 
     with timed("start after a kill, read and stop"), server("large") as process:
         expect_whole(Planner())
-        process.terminate()
-        assert process.wait(60) == 0, "the server didn't stop cleanly"
+        stop(process)
 
     with timed("start from a snapshot and read"), server("large"):
         expect_whole(Planner())
@@ -345,8 +290,7 @@ def every_override(feeders, blocks, profiles):
             refusal = planner.send(f"LOAD {feeders[0]} last 3.503")
         assert refusal == f"ERR out_of_tolerance {blocks[1]} last 101.003 99.003 101.002", refusal
         expect_whole(planner)
-        process.terminate()
-        assert process.wait(60) == 0, "the server didn't stop cleanly"
+        stop(process)
 
     with timed("start with every override and read"), server("large", memory="384M"):
         expect_whole(Planner())

@@ -1,0 +1,78 @@
+# What the scripts share: running the built server, and talking to it. The test runner sets PROGRAM
+# and PORT.
+import os
+import resource
+import socket
+import subprocess
+import time
+from contextlib import contextmanager
+from pathlib import Path
+
+PROGRAM, PORT = os.environ["PROGRAM"], int(os.environ["PORT"])
+LOG = Path("server.log")  # of the latest server
+
+
+@contextmanager
+def server(folder, max_files=None, memory=None):
+    """Runs the server, and kills it at the end if it hasn't been stopped."""
+
+    def limit_files():
+        resource.setrlimit(resource.RLIMIT_NOFILE, (max_files, max_files))
+
+    command = [PROGRAM, "--listen", f"127.0.0.1:{PORT}", "--data", folder]
+    settings = {**os.environ, "STET_MEMORY": memory} if memory else None
+    with LOG.open("w") as log:
+        process = subprocess.Popen(
+            command, stdout=subprocess.PIPE, stderr=log, env=settings,
+            preexec_fn=limit_files if max_files else None,
+        )
+    try:
+        assert process.stdout.readline().startswith(b"listening"), "the server didn't start"
+        yield process
+    except Exception:
+        print(LOG.read_text())
+        raise
+    finally:
+        process.kill()
+        process.wait()
+
+
+def stop(process):
+    """Sends SIGTERM, and expects the server to save its state and exit with 0."""
+    process.terminate()
+    assert process.wait(60) == 0, "the server didn't stop cleanly"
+    assert "couldn't save" not in LOG.read_text(), "the server didn't save its state"
+
+
+class Planner:
+    def __init__(self):
+        self.socket = socket.create_connection(("127.0.0.1", PORT), timeout=120)
+        self.replies = self.socket.makefile("r")
+
+    def send(self, line):
+        self.socket.sendall(f"{line}\n".encode())
+        return self.replies.readline().rstrip("\n")
+
+    def leave(self):
+        """Hangs up, and waits for the server to do the same."""
+        self.socket.shutdown(socket.SHUT_WR)
+        assert self.replies.read() == ""
+        self.replies.close()
+        self.socket.close()
+
+    def accept(self, line):
+        reply = self.send(line)
+        assert reply.startswith("OK "), f"{line[:60]} gave {reply!r}"
+        return int(reply.split()[1])
+
+    def ask(self, line):
+        status, _revision, count = self.send(line).split()
+        assert status == "OK"
+        return [self.replies.readline().rstrip("\n") for _ in range(int(count))]
+
+
+@contextmanager
+def timed(what):
+    start = time.monotonic()
+    yield
+    print(f"{what}: {time.monotonic() - start:.3f} s", flush=True)
