@@ -76,3 +76,31 @@ def timed(what):
     start = time.monotonic()
     yield
     print(f"{what}: {time.monotonic() - start:.3f} s", flush=True)
+
+
+@contextmanager
+def server_after_kill(folder, memory):
+    """Like `server`, and expects it to listen within the 10 s that a control room can wait."""
+    start = time.monotonic()
+    with server(folder, memory=memory) as process:
+        seconds = time.monotonic() - start
+        print(f"back after a kill in {seconds:.3f} s", flush=True)
+        assert seconds < 10, f"the server took {seconds:.0f} s to come back"
+        yield process
+
+
+def fill(planner, load=lambda feeder, profile: 2.5, profile_count=300):
+    """Registers the profiles p0 to p299, and then the feeders f0 to f19999, 100 to a line."""
+    profiles = range(profile_count)
+    planner.accept(";".join(f"PROFILE p{j}" for j in profiles))
+    for at in range(0, 20_000, 100):
+        revision = planner.accept(";".join(
+            f"FEEDER f{i} " + " ".join(f"p{j}={load(i, j)}" for j in profiles) for i in range(at, at + 100)
+        ))
+    assert revision == 201
+
+
+def expect_demand(profile, revision, demand):
+    planner = Planner()
+    assert planner.send(f"SHOW PROFILE {profile}") == f"OK {revision} 1"
+    assert planner.replies.readline() == f"demand {demand}\n"
