@@ -10,7 +10,7 @@ import tasks
 import server/listener
 import server/state_machine
 import ./queries
-import ./registry { Registry }
+import ./snapshot { State }
 import ./talk { Engine }
 
 data Options is cli.Cli {
@@ -31,9 +31,9 @@ fn serve(address: net.Address, folder: Path) {
     state_machine.run(
       Engine,
       folder,
-      Registry.new,
-      execute: (edit state, proposal) => state.propose(proposal),
-      look_up: queries.answer,
+      State.new,
+      execute: (edit state, proposal) => state.registry.propose(proposal),
+      look_up: (state, question) => queries.answer(state.registry, question),
       serve: () => listen(address),
     )
   }

@@ -423,3 +423,42 @@ fn Plan.remove_override(edit self, block: Name, profile: Name) fails Refusal {
   if @override(block, profile) is none { fail Refusal.no_override(block, profile) }
   _ = @overrides[block].swap_remove(profile)
 }
+
+// ## Saving a plan in parts
+
+pub type Part =
+  | profile(Name)
+  | block(name: Name, figures: Figures, overrides: Map<Name, Figures>)
+  | feeder(name: Name, feeder: Feeder)
+
+// Each part comes after those that it refers to. Blocks and feeders keep their order, which decides
+// the one that a refusal names.
+pub fn Plan.each_part(self, save: fn(take Part)) {
+  for name in @profiles { save(:profile(name)) }
+  for name, figures in @blocks { save(:block(name, figures, @overrides.get(name) else Map())) }
+  for name, feeder in @feeders { save(:feeder(name, feeder)) }
+}
+
+// Returns false if the part doesn't fit the ones before it.
+pub fn Plan.add_part(edit self, part: Part) -> Bool {
+  match part {
+    :profile(name) => {
+      if @profiles.has(name) or not @feeders.is_empty() { return false }
+      @profiles.push(name)
+    }
+    :block(name, figures, overrides) => {
+      if @blocks.has(name) { return false }
+      if not overrides.all((profile, _) => @profiles.has(profile)) { return false }
+      @blocks[name] = figures
+      if not overrides.is_empty() { @overrides[name] = overrides }
+    }
+    :feeder(name, feeder) => {
+      if @feeders.has(name) or @feeders.size >= max_feeders { return false }
+      if feeder.loads.size != @profiles.size { return false }
+      if feeder.place is :block(block) and not @blocks.has(block) { return false }
+      @feeders[name] = feeder
+    }
+  }
+
+  true
+}

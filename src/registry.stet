@@ -9,8 +9,8 @@ import ./shedding { has_breach, is_within_tolerance }
 pub type Revision = Int
 
 pub type Registry { pub readonly plan: Plan, pub readonly revision: Revision }
-  // Every block is within tolerance. This is also tested when a snapshot is loaded, so it calls the
-  // fast check, which is proved to agree with `is_within_tolerance`.
+  // Every block is within tolerance. This is also tested when an earlier build's snapshot is
+  // loaded, so it calls the fast check, which is proved to agree with `is_within_tolerance`.
   claim shedding.find_breach(@plan) is none
 
 // Edits that are accepted or refused together.
@@ -20,6 +20,11 @@ pub Registry is Bytes { is_saved = true }
 pub Proposal is Bytes { is_saved = true }
 
 pub fn Registry.new() -> Registry { Registry { plan: Plan.new(), revision: 0 } }
+
+// Returns none unless the plan is within tolerance.
+pub fn Registry.of(take plan: Plan, revision: Revision) -> Registry? {
+  if shedding.find_breach(plan) is none { Registry { plan, revision } } else { none }
+}
 
 // Makes all of the proposal's edits or none, and returns the new revision. Only the plan that they
 // end with has to be within tolerance, so that feeders can be swapped.

@@ -8,10 +8,10 @@ import server/state_machine
 import ./protocol { BadLine, max_line_size }
 import ./queries { Answer, Query, Question }
 import ./refusal { Refusal }
-import ./registry { Proposal, Registry, Revision }
+import ./registry { Proposal, Revision }
+import ./snapshot { State }
 
-pub shared port Engine =
-  state_machine.Machine<Registry, Proposal, Question, Revision, Refusal, Answer>
+pub shared port Engine = state_machine.Machine<State, Proposal, Question, Revision, Refusal, Answer>
 
 // Parsing a line takes up to this many bytes of memory for each byte in it.
 const parsing_overhead = 48
