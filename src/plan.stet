@@ -275,7 +275,10 @@ fn Plan.add_profile(edit self, name: Name, load_by_feeder: Map<Name, Load>) fail
   }
 
   @profiles.push(name)
-  for feeder_name, edit feeder in @feeders { feeder.loads.push(load_by_feeder[feeder_name]) }
+  for feeder_name, edit feeder in @feeders {
+    feeder.loads.reserve_exact(1)  // A plain push would double the room that all the loads take.
+    feeder.loads.push(load_by_feeder[feeder_name])
+  }
 
   // Each feeder has gained one load, at the new profile's position, and no other profile has moved.
   prove every other: Name { @feeders.has(other) == (old @feeders).has(other) }
