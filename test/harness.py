@@ -5,7 +5,8 @@ import resource
 import socket
 import subprocess
 import time
-from contextlib import contextmanager
+from concurrent.futures import ThreadPoolExecutor
+from contextlib import contextmanager, suppress
 from pathlib import Path
 
 PROGRAM, PORT = os.environ["PROGRAM"], int(os.environ["PORT"])
@@ -87,6 +88,34 @@ def server_after_kill(folder, memory):
         print(f"back after a kill in {seconds:.3f} s", flush=True)
         assert seconds < 10, f"the server took {seconds:.0f} s to come back"
         yield process
+
+
+def kill_while_busy(folder, memory, lines, seconds):
+    """A planner for each line sends it again and again, until the server is killed. Expects each
+    reply to be `OK` or a refusal of `PROTECT nobody`, and every acknowledged change to be kept."""
+
+    def keep_sending(planner, line):
+        replies = []
+        with suppress(ConnectionError):
+            while reply := planner.send(line):
+                replies.append(reply)
+        return replies
+
+    with ThreadPoolExecutor(len(lines)) as pool, server(folder, memory=memory) as process:
+        senders = [pool.submit(keep_sending, Planner(), line) for line in lines]
+        time.sleep(seconds)
+        assert process.poll() is None, "the server crashed"
+
+    replies = [reply for sender in senders for reply in sender.result()]
+    assert replies, "nobody was answered"
+    accepted = [reply for reply in replies if reply != "ERR unknown feeder nobody"]
+    assert all(reply.startswith("OK ") for reply in accepted), set(accepted)
+    revisions = [int(reply.split()[1]) for reply in accepted]
+    assert len(set(revisions)) == len(revisions)
+
+    with server_after_kill(folder, memory) as process:
+        assert int(Planner().send("LIST PROFILES").split()[1]) >= max(revisions, default=0)
+        stop(process)
 
 
 def fill(planner, load=lambda feeder, profile: 2.5, profile_count=300):
