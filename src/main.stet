@@ -5,13 +5,15 @@ must only panic explicitly
 
 import cli
 import net
+import semaphore
 import system
 import tasks
 import server/listener
 import server/state_machine
+import ./engine { Engine, SavedWork, SnapshotLine }
 import ./queries
 import ./snapshot { State }
-import ./talk { Engine }
+import ./talk
 
 data Options is cli.Cli {
   listen: net.Address,  // where planners connect
@@ -27,12 +29,15 @@ fn main() {
 }
 
 fn serve(address: net.Address, folder: Path) {
-  with Engine = state_machine.new() {
+  with Engine = state_machine.new(),
+      SnapshotLine = semaphore.Semaphore.new(1),
+      SavedWork = engine.Mark {} {
     state_machine.run(
       Engine,
       folder,
       State.new,
-      execute: (edit state, proposal) => state.registry.propose(proposal),
+      execute: (edit state, proposal) => state.propose(proposal),
+      precheck: (state, proposal) => state.check_unsaved_work(proposal),
       look_up: (state, question) => queries.answer(state.registry, question),
       serve: () => listen(address),
     )

@@ -14,10 +14,17 @@ pub type Registry { pub readonly plan: Plan, pub readonly revision: Revision }
   claim shedding.find_breach(@plan) is none
 
 // Edits that are accepted or refused together.
-pub data Proposal { edits: List<Edit> }
+pub data Proposal {
+  edits: List<Edit>,
+  saved_work: Duration = 0s,  // How much of `State.work` a snapshot held when this was sent.
+}
 
 pub Registry is Bytes { is_saved = true }
-pub Proposal is Bytes { is_saved = true }
+
+pub Proposal is Bytes {
+  is_saved = true
+  skip saved_work
+}
 
 pub fn Registry.new() -> Registry { Registry { plan: Plan.new(), revision: 0 } }
 

@@ -1,17 +1,13 @@
-// Handles one planner's connection. The engine runs requests one at a time, and answers each only
-// once all that it changed or saw is on disk.
+// Handles one planner's connection.
 import error
 import net
 import tasks
 import server/listener
 import server/state_machine
+import ./engine { Engine }
 import ./protocol { BadLine, max_line_size }
-import ./queries { Answer, Query, Question }
+import ./queries { Query, Question }
 import ./refusal { Refusal }
-import ./registry { Proposal, Revision }
-import ./snapshot { State }
-
-pub shared port Engine = state_machine.Machine<State, Proposal, Question, Revision, Refusal, Answer>
 
 // Parsing a line takes up to this many bytes of memory for each byte in it.
 const parsing_overhead = 48
@@ -60,7 +56,7 @@ pub fn handle_connection(edit connection: listener.Connection) {
 
 fn respond(edit connection: listener.Connection, line: [u8]) -> Text {
   match protocol.parse(line) {
-    :propose(proposal) => "OK {state_machine.execute(Engine, proposal)}\n"
+    :propose(proposal) => "OK {engine.propose(proposal)}\n"
     :ask(query) => ask(edit connection, query)
   }
 }
