@@ -1,7 +1,8 @@
 // These tests run the real main on a simulated network, disk and clock.
 import tasks
 import server/scenarios {
-  checkpoint, close, kill, power_loss, send_sigterm, set_disk_fault, start, wait, write_bytes,
+  DiskFault, checkpoint, close, kill, power_loss, send_sigterm, set_disk_fault, start, wait,
+  write_bytes,
 }
 import ./helpers { grid, registry_with, run }
 import ./scenes { send, with_server }
@@ -186,5 +187,31 @@ test "a shutdown waits for a proposal that's being saved" {
       },
     )
     expect reply == "OK 2"
+  })
+}
+
+test "a stop that can't save exits with 1, and loses nothing" {
+  with_server(() => {
+    expect send("writer", grid) == "OK 1"
+    if each(false, true) { restart(:killed) }  // Then the unsaved change is from an earlier run.
+    set_disk_fault(each(DiskFault.full, :error))
+    since = checkpoint()
+    send_sigterm()
+    expect since.exit_codes() == [1]
+
+    set_disk_fault(:ok)
+    start([])
+    expect served_map("reader") == map_after([])
+  })
+}
+
+test "a stop that has nothing to save exits with 0, even on a full disk" {
+  with_server(() => {
+    expect send("writer", grid) == "OK 1"
+    restart(:shut_down)
+    set_disk_fault(:full, optional: true)
+    since = checkpoint()
+    send_sigterm()
+    expect since.exit_codes() == [0]
   })
 }
