@@ -1,8 +1,8 @@
 // These tests run the real main on a simulated network, disk and clock.
 import tasks
 import server/scenarios {
-  DiskFault, checkpoint, close, kill, power_loss, send_sigterm, set_disk_fault, start, wait,
-  write_bytes,
+  DiskFault, checkpoint, close, kill, power_loss, send_sigterm, set_disk_fault, start, start_build,
+  wait, write_bytes,
 }
 import ./helpers { grid, registry_with, run }
 import ./scenes { send, with_server }
@@ -213,5 +213,22 @@ test "a stop that has nothing to save exits with 0, even on a full disk" {
     since = checkpoint()
     send_sigterm()
     expect since.exit_codes() == [0]
+  })
+}
+
+// This is what an upgrade script relies on. A build that refuses the data exits with 2.
+test "whatever fails during a stop, another build opens the data if the exit code was 0" {
+  with_server(() => {
+    expect send("writer", grid) == "OK 1"
+    since = checkpoint()
+    reply = simulate(() => {
+      (verdict, _) = tasks.all(() => send("writer", swap), () => send_sigterm())
+      if since.exit_codes() == [0] { start_build(1, []) } else { start([]) }
+      verdict
+    })
+
+    expect not since.exit_codes().has(2)
+    seen = served_map("reader")
+    expect seen == map_after([swap]) or (reply != "OK 2" and seen == map_after([]))
   })
 }
