@@ -52,6 +52,15 @@ fn wait_for_snapshot(work: Duration) {
   }
 }
 
+// The engine takes a last snapshot too, but only writes a log line if that fails.
+pub fn save_before_stopping() {
+  if not save() {
+    fail error.other(
+      "couldn't save the state, so start and stop this build again before an upgrade"
+    )
+  }
+}
+
 // Returns whether a snapshot has replaced all that was logged.
 fn save() -> Bool {
   tasks.limit_waits(snapshot_timeout, () => state_machine.snapshot_now(Engine))

@@ -21,7 +21,7 @@ data Options is cli.Cli {
 }
 
 // The exit code is 2 for a bad option, 3 if the data is in use, 4 if it's damaged, and 1 for any
-// other failure.
+// other failure, such as a stop that can't save.
 fn main() {
   system.private_file_modes()  // so that this machine's other users can't read what it saves
   options = cli.read<Options>("registry")
@@ -39,7 +39,10 @@ fn serve(address: net.Address, folder: Path) {
       execute: (edit state, proposal) => state.propose(proposal),
       precheck: (state, proposal) => state.check_unsaved_work(proposal),
       look_up: (state, question) => queries.answer(state.registry, question),
-      serve: () => listen(address),
+      serve: () => {
+        listen(address)
+        engine.save_before_stopping()
+      },
     )
   }
 }

@@ -193,7 +193,7 @@ test "a shutdown waits for a proposal that's being saved" {
 test "a stop that can't save exits with 1, and loses nothing" {
   with_server(() => {
     expect send("writer", grid) == "OK 1"
-    if each(false, true) { restart(:killed) }  // Then the unsaved change is from an earlier run.
+    if each(none, some(Ending.killed), some(Ending.shut_down)) is some(ending) { restart(ending) }
     set_disk_fault(each(DiskFault.full, :error))
     since = checkpoint()
     send_sigterm()
@@ -202,17 +202,6 @@ test "a stop that can't save exits with 1, and loses nothing" {
     set_disk_fault(:ok)
     start([])
     expect served_map("reader") == map_after([])
-  })
-}
-
-test "a stop that has nothing to save exits with 0, even on a full disk" {
-  with_server(() => {
-    expect send("writer", grid) == "OK 1"
-    restart(:shut_down)
-    set_disk_fault(:full, optional: true)
-    since = checkpoint()
-    send_sigterm()
-    expect since.exit_codes() == [0]
   })
 }
 
