@@ -1,7 +1,7 @@
 #!/usr/bin/env python3
 # Runs the built server on real sockets and a real disk: many planners and a kill, older builds'
-# data, a full server, one with a memory limit, many blocks, and then the largest registry that the
-# quotas allow.
+# data, lines with no ending, a full server, one with a memory limit, many blocks, and then the largest
+# registry that the quotas allow.
 import os
 import signal
 import socket
@@ -83,6 +83,24 @@ def data_from_before_merges():
 
     with server("unmerged"):  # The first was killed.
         assert Planner().ask("SHOW FEEDER mill") == ["block a", "load winter 20", "load summer 20.5"]
+
+
+def replies_to_file(contents):
+    """Sends the bytes and closes the sending side, as `nc -N` does. Returns all that comes back."""
+    planner = Planner()
+    planner.socket.sendall(contents)
+    planner.socket.shutdown(socket.SHUT_WR)
+    return planner.replies.read()
+
+
+def last_line_with_no_ending():
+    with server("unended"):
+        assert replies_to_file(b"FEEDER one\r") == "ERR no_line_ending\n"
+        assert replies_to_file(b"LIST FEEDERS\n  ") == "OK 0 0\n"
+        assert replies_to_file(b"GET / HTTP/1.1\r\nFEEDER one") == ""
+
+        assert replies_to_file(b"FEEDER one\nPROTECT one") == "OK 1\nERR no_line_ending\n"
+        assert replies_to_file(b"SHOW FEEDER one\n") == "OK 1 1\nspare\n"
 
 
 def full_server():
@@ -320,6 +338,7 @@ def merge_everything(feeders, blocks, profiles):
 many_planners()
 data_from_before_shares()
 data_from_before_merges()
+last_line_with_no_ending()
 full_server()
 one_shot_planners()
 memory_to_spare()
