@@ -103,6 +103,30 @@ def last_line_with_no_ending():
         assert replies_to_file(b"SHOW FEEDER one\n") == "OK 1 1\nspare\n"
 
 
+def file_cut_anywhere():
+    """Wherever a file is cut, each line that isn't blank gets one reply, and only whole lines are run."""
+    lines = [
+        (b"FEEDER a\n", "OK 1\n"), (b" \t\r\n", ""), (b"PROTECT a; FEEDER bb\r\n", "OK 2\n"),
+        (b"  MOVE \xc3\xa9\n", "ERR bad_edit 1\n"), (b"SHOW FEEDER a\n", "OK 2 1\nprotected\n"),
+        (b"PROTECT c\n", "ERR unknown feeder c\n"), (b"UNPROTECT a\n", "OK 3\n"),
+    ]
+    whole, replies, revision = b"", "", 0
+    for line, reply in lines:
+        for size in range(len(line)):
+            with server(f"cut-{len(whole) + size}"):
+                warning = "ERR no_line_ending\n" if line[:size].strip() else ""
+                assert replies_to_file(whole + line[:size]) == replies + warning, whole + line[:size]
+                assert Planner().send("LIST PROFILES") == f"OK {revision} 0"
+        whole, replies = whole + line, replies + reply
+        revision += reply == f"OK {revision + 1}\n"
+
+    with server("cut-long"):
+        for size in [1 << 10, 1 << 16, 1 << 20, MAX_LINE]:
+            assert replies_to_file(b"FEEDER a".rjust(size)) == "ERR no_line_ending\n"
+            assert replies_to_file(b" " * size) == ""
+        assert Planner().ask("LIST FEEDERS") == []
+
+
 def full_server():
     """With few file descriptors, planners connect until one is turned away."""
     with server("full", max_files=128):
@@ -339,6 +363,7 @@ many_planners()
 data_from_before_shares()
 data_from_before_merges()
 last_line_with_no_ending()
+file_cut_anywhere()
 full_server()
 one_shot_planners()
 memory_to_spare()
