@@ -29,7 +29,10 @@ pub const options: listener.Options = listener.Options {
 pub fn handle_connection(edit connection: listener.Connection) {
   loop {
     connection.mark_idle()  // A shutdown doesn't wait for a connection that is between requests.
-    line = connection.read_line(max_line_size)
+    line = connection.read_line(max_line_size) catch :closed {
+      return refuse_leftover(edit connection)
+    }
+
     if line.trim().is_empty() { continue }
 
     connection.reserve_memory(parsing_overhead * line.size)
@@ -52,6 +55,14 @@ pub fn handle_connection(edit connection: listener.Connection) {
     connection.send(reply)
     connection.flush()  // Otherwise this reply could wait for the next request to reach the disk.
   }
+}
+
+// A last line with no ending may have been cut short, so it isn't run.
+fn refuse_leftover(edit connection: listener.Connection) {
+  if connection.buffered().trim().is_empty() { fail listener.EndReason.closed }
+
+  _ = connection.read_some(1)  // This fails if what's left is a browser's request.
+  connection.send("ERR no_line_ending\n")
 }
 
 fn respond(edit connection: listener.Connection, line: [u8]) -> Text {
