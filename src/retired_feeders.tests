@@ -1,4 +1,5 @@
-// The cases of the ticket that added MERGE, in order, on one server.
+// The cases of the ticket that added MERGE, in order, on one server, and then what the owner
+// decided.
 import server/scenarios { kill, start }
 import ./scenes { expect_reply, with_server }
 
@@ -72,5 +73,23 @@ test "a retired feeder's load is switched onto a neighbor in one edit" {
     expect_reply("bo", "MERGE quay mill; MERGE port", ["ERR bad_edit 2"])
     expect_reply("bo", "MERGE lane farm", ["ERR unknown feeder lane"])
     expect_reply("bo", "MERGE mill farm", ["ERR unknown feeder farm"])
+  })
+}
+
+test "a protected feeder can't be the first of a merge, even if the second is protected" {
+  with_server(() => {
+    expect_reply("ann", "FEEDER hospital; FEEDER pumps; PROTECT hospital; PROTECT pumps", ["OK 1"])
+    expect_reply("ann", "MERGE hospital pumps", ["ERR misplaced hospital protected"])
+    expect_reply("ann", "UNPROTECT hospital; MERGE hospital pumps", ["OK 2"])
+    expect_reply("ann", "LIST FEEDERS", ["OK 2 1", "pumps protected"])
+  })
+}
+
+test "a proposal that's sent again is a new one, so it can add a load twice" {
+  with_server(() => {
+    expect_reply("ann", "PROFILE winter; FEEDER a winter=1; FEEDER b winter=4", ["OK 1"])
+    expect_reply("ann", "MERGE b a; FEEDER b winter=4", ["OK 2"])
+    expect_reply("ann", "MERGE b a; FEEDER b winter=4", ["OK 3"])
+    expect_reply("ann", "SHOW FEEDER a", ["OK 3 2", "spare", "load winter 9"])
   })
 }
