@@ -1,14 +1,8 @@
 # Notes
 
 ## Open questions about the spec
-- **May a protected feeder be merged into another?** The ticket for `MERGE` says that the first feeder
-  needn't be freed, and doesn't mention protection. Merging a protected one would end its protection
-  unasked, and could put a hospital's load in a block, so rule 2 wins: the reply is
-  `ERR misplaced feeder protected`, as for `REMOVE FEEDER`. That's so even if the second feeder is
-  protected too. A planner who means it sends `UNPROTECT feeder; MERGE feeder into`.
-
-The owner has decided the earlier ones, and those in REVIEWS.md, as the program behaves. Their
-answers are below, under "Decided by the owner".
+None. The owner has decided the earlier ones, and those in REVIEWS.md, as the program behaves. Their
+answers are in README.md, or below under "Decided by the owner".
 
 ## Rules that must always hold
 1. Under every profile, every block sheds the exact target in force there, give or take the exact
@@ -26,10 +20,15 @@ answers are below, under "Decided by the owner".
    added or removed, and after any restart. A name that's registered again starts with none.
 9. The low and high that a planner is shown are the ones enforced. Low is rounded up to a kilowatt and
    high is rounded down, and nothing else is rounded.
-10. Data that an earlier build saved at a clean stop opens with the same map and revision.
+10. Data that an earlier build saved at a clean stop opens with the same map and revision, in the
+    memory that README.md asks for.
 11. A merge neither loses any load nor counts it twice. Every profile's demand is the same after it, to
     the kilowatt.
 12. A merge changes no third feeder, and no block's figures or overrides.
+13. In the memory that README.md asks for, any registry within the quotas keeps serving, saves at
+    SIGTERM, and is back within 10 s of a kill, whatever its loads, names and history.
+14. A stop only exits with 0 if it has saved the state, so that another build opens it.
+15. A line with no ending is never run.
 
 ## Other rules that a planner would notice
 - Both ends of a tolerance are inside it. A target or a tolerance can't be negative.
@@ -47,16 +46,24 @@ answers are below, under "Decided by the owner".
 - A `MERGE` that names one feeder twice is `bad_edit` even if that feeder isn't registered. Its other
   causes come in this order: `unknown` for the first feeder, and for the second, `misplaced`, `too_large`.
 - Each merge's sums have to be within 1,000,000 MW, even if a later edit would bring them back.
-- A line may end in LF or CR LF. A blank line gets no reply, and one with no ending is never run.
+- A line may end in LF or CR LF. A blank line gets no reply, even if it has no ending. A carriage
+  return alone isn't an ending.
 - Requests may be sent without waiting, and are answered in order. A refusal doesn't stop later ones.
 - A connection is closed after an hour of silence, or if one line takes five minutes to arrive.
   It's also closed if its replies back up and it reads none of them for a minute.
 - If there's no memory yet for a long line or a long answer, it waits for up to 30 s, and then gets
   `busy`. A planner who has closed their sending side gets that at once. Short ones never wait.
+- If dozens of planners send lines of megabytes at once under a memory limit, some of them have their
+  connections reset, with no `busy`.
+- If a snapshot that proposals are waiting for can't be saved in 20 s, they go ahead without it, so a
+  start after a kill may then take longer.
+- A stop that can't save exits with 1 even if nothing has changed since the last one.
 - A connection whose first line looks like an HTTP request is closed with no reply, so that a web page
   can't send edits. That includes `SHOW BLOCK HTTP/1.1`, though `HTTP/1.1` is a valid name.
 
 ### Decided by the owner
+- A protected feeder can't be the first of a merge, even if the second is protected. The reply is
+  `ERR misplaced feeder protected`. The other rules for `MERGE` above stand too.
 - There's no set-up mode. A block is created in the same proposal that fills it.
 - If a crash comes after a change is saved but before its reply is sent, the change is kept, whole.
 - A refusal with no tolerance at fault, as when a protected feeder is moved, names its cause and

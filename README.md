@@ -11,11 +11,18 @@ block can have figures of its own under any profile. A change is on disk before 
     tmp/main --listen 127.0.0.1:7000 --data data
 
 There's no sign-in or encryption, so listen only where everyone is a planner. Once the folder has
-data, set `DATA_THERE=1`, and the server will refuse to start empty on a mistyped path. Stop it with
-SIGTERM before you upgrade, since a new build won't replay the log that a killed one left behind.
-Data from before shares and overrides opens as it is, but those builds can't read what this one saves.
-Allow it 256 MB of memory if the quotas may fill, and 384 MB if they do and most blocks also have an
-override under most profiles. With less, it may be unable to save its state at SIGTERM.
+data, set `DATA_THERE=1`, and the server will refuse to start empty on a mistyped path.
+
+- **Memory.** Allow it 256 MB if the quotas may fill, and 384 MB if they do and most blocks also have an
+  override under most profiles. In that, it's back within 10 s of a kill. With less, it may be unable to
+  save its state. `STET_MEMORY=256M` sets a limit, which a flood of lines of megabytes can take the
+  process up to a quarter past.
+- **Upgrades.** Stop it with SIGTERM, and check that it exits with 0, since a new build won't replay the
+  log that another left behind. If it can't save, as on a full disk, it exits with 1 and has lost nothing.
+  Mend the cause, and then start and stop the same build again. Data from any earlier build opens as it
+  is, but builds from before `no_line_ending` can't read what this one saves, so take a backup first.
+- **Backups.** A backup is a copy of the folder, taken while the server is stopped. A copy of a running
+  server's folder may be refused as damaged.
 
 Connect with any line client, such as `nc 127.0.0.1 7000`, and send the lines marked `>`:
 
@@ -43,9 +50,9 @@ Connect with any line client, such as `nc 127.0.0.1 7000`, and send the lines ma
 
 ## The protocol
 
-Each request is one line. Names have 1 to 64 ASCII letters, digits and `-_./`, and begin with a letter
-or digit. Case matters. Power is in megawatts, up to 1,000,000, with at most three decimals. A feeder
-that exports power has a negative load.
+Each request is one line, which ends with a line feed. Names have 1 to 64 ASCII letters, digits and
+`-_./`, and begin with a letter or digit. Case matters. Power is in megawatts, up to 1,000,000, with at
+most three decimals. A feeder that exports power has a negative load.
 
 A profile's **demand** is the sum of every feeder's load under it, whether in a block, spare or
 protected. A target or a tolerance is a **figure**, which is megawatts or a share of demand, as in
@@ -61,6 +68,9 @@ refused together, and only the final map has to be within tolerance, at the dema
 So a change to any feeder can be refused over a block that the proposal never names. The reply is
 `OK revision`, where the revision counts the accepted proposals.
 
+A proposal that's sent again is a new one. So one that merges a feeder and registers it again adds a load
+twice. If no reply came, look at the map before you resend.
+
 | Edit | What it does |
 |-|-|
 | `PROFILE name feeder=MW …` | Registers a profile, with a load for every feeder |
@@ -71,7 +81,7 @@ So a change to any feeder can be refused over a block that the proposal never na
 | `REMOVE OVERRIDE block profile` | Brings the ordinary figures back under that profile |
 | `MOVE feeder from to` | Moves a feeder between blocks, if it's still in `from`. `-` means no block |
 | `PROTECT feeder`, `UNPROTECT feeder` | Protects a spare feeder, or makes a protected one spare |
-| `MERGE feeder into` | Adds the first feeder's load to the second's under every profile, and removes the first, which may be spare or in a block but not protected. The second keeps its name and its place |
+| `MERGE feeder into` | Adds the first feeder's load to the second's under every profile, and removes the first, which may be spare or in a block. It can't be protected, even if the second is, so `UNPROTECT` it first. The second keeps its name and its place |
 | `REMOVE PROFILE name`, `REMOVE FEEDER name`, `REMOVE BLOCK name` | Removes a profile, a spare feeder or an empty block. A profile's or a block's overrides go with it |
 
 A **question** is answered by `OK revision count`, and then that many lines. A *place* is `spare`,
@@ -100,8 +110,13 @@ A **question** is answered by `OK revision count`, and then that many lines. A *
 | `unavailable` | The server is short of disk or memory, or is stopping. Try again later |
 | `outcome_unknown` | The proposal may have been saved. Look at the map, as you should if no reply comes |
 | `not_a_command`, `too_long`, `busy` | The first word is unknown or the line isn't UTF-8, the line is over 4 MiB, or the server has no room for the connection or no memory for its line or its answer. The connection is then closed |
+| `no_line_ending` | You closed your sending side after a last line that has no line feed. It may have been cut short, so it wasn't run. This follows the replies to the earlier lines, and the connection is then closed |
 
 Apart from `outcome_unknown`, an error means that nothing changed.
+
+Under a memory limit, a line of megabytes may get `busy`, and so may a planner who has closed their
+sending side meanwhile. A planner who pauses in a long answer may be cut off within the minute, so check
+that an answer has as many lines as its count.
 
 ## What's proved
 
@@ -132,7 +147,7 @@ src/figures.stet and src/shedding.stet say what it means to be within tolerance.
   very feeder. No feeder is in two blocks, or is both protected and in a block.
 - Every feeder has a load under every profile, no profile is listed twice, and no feeder or override
   names a block or profile that doesn't exist. These and the tolerances are also checked whenever a
-  snapshot is loaded.
+  snapshot is loaded, and the server doesn't start if one is broken.
 
 The proofs are about the map in memory, once a line has been read as edits. Reading the line, building
 the reply to a proposal or a question, and keeping the map across a restart are only tested. The proofs
@@ -150,6 +165,13 @@ one that's short of memory can crash.
   server's log loses its end, the next start goes on without those changes, and only logs a warning.
 - That overrides keep their blocks and profiles across a restart, and that data from before shares,
   or before merges, opens with the same map and revision. test/run.py has files that such builds saved.
+  That a full registry from an earlier build opens in the memory above was only measured by hand.
+- That a full registry keeps serving, saves at SIGTERM and is back within 10 s of a kill, in the memory
+  above. Scripts try that after each kind of edit, and with many planners sending the costliest lines. The
+  longest are in slow/, which is run by hand. The 10 s rests on timings from one machine, where the
+  slowest start would take about 8 s.
+- That another build opens the data whenever a stop exits with 0, in simulation with failing disks.
+- That a line with no ending is never run and gets its error, with a file that's cut at every byte.
 - That no answer or refusal shows a map that a power failure then undoes. The engine documents one
   exception, which isn't tested: a sync fails, the server crashes, and it restarts on a full disk.
 - That planners who work at once see one history, in which every map is within tolerance.
@@ -162,4 +184,5 @@ one that's short of memory can crash.
 Each proposal copies and checks the whole map, while other requests wait. With every quota full, that
 takes about 40 ms, or twice that with shares and every override, so send a bulk update as a few long
 lines. `SHOW PROFILE` and `LIST MARGINS` add up the whole map too. A line that removes tens of thousands
-of blocks can take seconds.
+of blocks can take seconds. To keep a restart short, proposals wait for a snapshot after every 2 s or so
+of such work, which takes up to a second with every quota full.

@@ -58,7 +58,7 @@ earlier builds, a file that couldn't grow, a snapshot cut or changed at each byt
 a rule, and the largest registry in the memory that README.md asks for. Only that last one found bugs.
 No acknowledged change was lost, even then.
 
-### Bugs found
+### Bugs found, both since fixed
 
 Both are also in the build from before MERGE. Both start from this registry: send `PROFILE p0` to
 `PROFILE p299` in one line, and then register feeders `f0` to `f19999`, 100 to a line.
@@ -89,7 +89,9 @@ Both are also in the build from before MERGE. Both start from this registry: sen
 
 I saw neither bug in 384 MB with no overrides, in 512 MB with every override, or with no limit.
 
-### For the owner to decide
+### Decided by the owner
+
+Each stays as the program behaved at this review, and README.md now says so.
 
 - **The longest line depends on memory, and README.md doesn't say so.** It allows 4 MiB, and advises long
   lines for a bulk update. In 256 MB, a line of 4 MiB gets `ERR busy` after 30 s even from an empty server,
@@ -120,7 +122,7 @@ comparison with a model. On the built server, I tried:
 Only that last one found bugs. No acknowledged change was lost, and no change was made after an error
 that says it wasn't.
 
-### Bugs found
+### Bugs found, both since fixed
 
 Both are close to the second review's bug 2, but the first does a different harm, and the second happens
 in the memory where that review saw none. In both, the feeders are `f0` to `f19999`, registered 100 to
@@ -149,7 +151,9 @@ a line after a line of profiles, and every load starts at 2.5.
      names for feeders and profiles, and an override for each of 500 blocks under the first 299 profiles.
      That registry was saved in 640 MB, and the one with no overrides in 512 MB.
 
-### For the owner to decide
+### Decided by the owner
+
+A last line with no ending now gets `ERR no_line_ending`. The others stay, and README.md now says so.
 
 - **A last line with no ending is dropped without a word,** as NOTES.md says. I sent
   `FEEDER one`, a line feed and `PROTECT one`, and closed the sending side, as `nc -N` does with such a
