@@ -14,14 +14,18 @@ LOG = Path("server.log")  # of the latest server
 
 
 @contextmanager
-def server(folder, max_files=None, memory=None):
+def server(folder, max_files=None, memory=None, data_there=False):
     """Runs the server, and kills it at the end if it hasn't been stopped."""
 
     def limit_files():
         resource.setrlimit(resource.RLIMIT_NOFILE, (max_files, max_files))
 
     command = [PROGRAM, "--listen", f"127.0.0.1:{PORT}", "--data", folder]
-    settings = {**os.environ, "STET_MEMORY": memory} if memory else None
+    settings = dict(os.environ)
+    if memory:
+        settings["STET_MEMORY"] = memory
+    if data_there:
+        settings["DATA_THERE"] = "1"
     with LOG.open("w") as log:
         process = subprocess.Popen(
             command, stdout=subprocess.PIPE, stderr=log, env=settings,
@@ -66,9 +70,10 @@ class Planner:
         assert reply.startswith("OK "), f"{line[:60]} gave {reply!r}"
         return int(reply.split()[1])
 
-    def ask(self, line):
-        status, _revision, count = self.send(line).split()
-        assert status == "OK"
+    def ask(self, line, revision=None):
+        """Returns the lines of the answer, which has to be at `revision` if that's given."""
+        status, shown_revision, count = self.send(line).split()
+        assert status == "OK" and revision in (None, int(shown_revision)), (status, shown_revision)
         return [self.replies.readline().rstrip("\n") for _ in range(int(count))]
 
 

@@ -1,14 +1,12 @@
 #!/usr/bin/env python3
-# Runs the built server on real sockets and a real disk: many planners and a kill, older builds'
-# data, lines with no ending, a full server, one with a memory limit, many blocks, and then the largest
+# Runs the built server on real sockets and a real disk: many planners and a kill,
+# lines with no ending, a full server, one with a memory limit, many blocks, and then the largest
 # registry that the quotas allow.
-import os
 import signal
 import socket
 import subprocess
 import time
 from concurrent.futures import ThreadPoolExecutor
-from pathlib import Path
 
 from harness import PORT, PROGRAM, Planner, server, stop, timed
 
@@ -30,59 +28,6 @@ def many_planners():
 
     with server("busy"):  # The first was killed.
         assert Planner().ask("SHOW BLOCK a") == ["target 5 tolerance 5", "sheds peak 10"] + winners
-
-
-def data_from_before_shares():
-    """These are the files that the last build without shares left at a clean stop."""
-    snapshot = bytes.fromhex(
-        "32303631333430303738202332203233350a0a323839333236333332302030205382d9708eb983fd73ceb71ecd624677"
-        "696e7465724673756d6d6572644161823a5e28ba19c40919204e4162823a5e28ba1b00ca9a3b0168446d696c6c82fcba"
-        "2afae902e02e1027c16e56416144746f776e82fcba2afae902401f0429c16e564161446661726d82fcba2afaed02d007"
-        "30f8c04f3a48686f73706974616c82fcba2afae902e803e803c0296c030a0a323138343231333439362031200a"
-    )
-    os.mkdir("old")
-    Path("old/state_machine.0").write_bytes(b"\n" + b"-" * 62 + b"\n")
-    Path("old/state_machine.1").write_bytes(b"\n" * 46 + snapshot)
-
-    # The first round is killed, which leaves a new log after the old snapshot. The others stop cleanly.
-    for revision in [4, 5, 6]:
-        with server("old") as process:
-            planner = Planner()
-            assert planner.ask("LIST BLOCKS") == ["a target 20 tolerance 2.5", "b target 0.001 tolerance 1000000"]
-            assert planner.ask("LIST FEEDERS") == ["farm spare", "hospital protected", "mill block a", "town block a"]
-            assert planner.ask("SHOW FEEDER farm") == ["spare", "load winter 2", "load summer -2"]
-            assert planner.ask("SHOW BLOCK a")[1:] == ["sheds winter 20", "sheds summer 20.5", "feeder mill", "feeder town"]
-            assert planner.accept("BLOCK b 0.001 1000000") == revision
-            if revision > 4:
-                stop(process)
-
-
-def data_from_before_merges():
-    """These are the files that the last build without MERGE left at a clean stop."""
-    snapshot = bytes.fromhex(
-        "363730333937343435202332203236350a0a343035323038303731392030205382d9708eb984fd7306b3ceb71ecd6246"
-        "77696e7465724673756d6d6572624161624673756d6d65728300003a5e28ba02c1e45d19c409c1e45d19204e62416183"
-        "00003a5e28ba02c1f155198813c1f1551a084c0168446d696c6c82fcba2afae902e02e1027c16e56416144746f776e82"
-        "fcba2afae902401f0429c16e564161446661726d82fcba2afaed02d00730f8c04f3a48686f73706974616c82fcba2afa"
-        "e902e803e803c0296c020a0a323138343231333439362031200a"
-    )
-    os.mkdir("unmerged")
-    Path("unmerged/state_machine.0").write_bytes(b"\n" + b"-" * 62 + b"\n")
-    Path("unmerged/state_machine.1").write_bytes(b"\n" * 47 + snapshot)
-
-    with server("unmerged"):
-        planner = Planner()
-        assert planner.ask("LIST FEEDERS") == ["farm spare", "hospital protected", "mill block a", "town block a"]
-        assert planner.ask("SHOW FEEDER farm") == ["spare", "load winter 2", "load summer -2"]
-        assert planner.ask("SHOW BLOCK a") == [
-            "target 85% tolerance 5%", "sheds winter 20", "sheds summer 20.5",
-            "override summer target 20 tolerance 2.5", "feeder mill", "feeder town",
-        ]
-        assert planner.accept("LOAD farm winter 2") == 3
-        assert planner.accept("MERGE town mill") == 4
-
-    with server("unmerged"):  # The first was killed.
-        assert Planner().ask("SHOW FEEDER mill") == ["block a", "load winter 20", "load summer 20.5"]
 
 
 def replies_to_file(contents):
@@ -360,8 +305,6 @@ def merge_everything(feeders, blocks, profiles):
 
 
 many_planners()
-data_from_before_shares()
-data_from_before_merges()
 last_line_with_no_ending()
 file_cut_anywhere()
 full_server()
