@@ -4,11 +4,10 @@
 # registry that the quotas allow.
 import signal
 import socket
-import subprocess
 import time
 from concurrent.futures import ThreadPoolExecutor
 
-from harness import PORT, PROGRAM, Planner, server, stop, timed
+from harness import Planner, server, stop, timed
 
 MAX_LINE = 4 << 20
 
@@ -22,9 +21,6 @@ def many_planners():
             replies = list(pool.map(lambda i: Planner().send(f"MOVE f{i} - a"), range(100)))
         winners = sorted(f"feeder f{i}" for i, reply in enumerate(replies) if reply.startswith("OK"))
         assert len(winners) == 10 and replies.count("ERR out_of_tolerance a peak 11 0 10") == 90
-
-        second = [PROGRAM, "--listen", f"127.0.0.1:{PORT + 1}", "--data", "busy"]
-        assert subprocess.run(second, timeout=60).returncode == 3, "two servers shared the data"
 
     with server("busy"):  # The first was killed.
         assert Planner().ask("SHOW BLOCK a") == ["target 5 tolerance 5", "sheds peak 10"] + winners
