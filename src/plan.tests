@@ -31,6 +31,13 @@ test "no load is ever assumed, overwritten by a registration, or given to an unk
   }
 }
 
+test "a feeder, a block and a profile may share a name, even one that replies use" {
+  var registry =
+    registry_with("PROFILE spare; FEEDER spare spare=4; BLOCK spare 4 0; MOVE spare - spare")
+  expect run(edit registry, "REMOVE PROFILE spare") == "OK 2"
+  expect run(edit registry, "LIST FEEDERS") == "OK 2 1\nspare block spare"
+}
+
 test "a feeder that's moved into one block has left the other" {
   var registry = registry_with("{two_feeders}; BLOCK b 5 20; BLOCK a 10 20")
   expect run(edit registry, "MOVE mill - a; MOVE farm - a") == "OK 2"

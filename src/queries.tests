@@ -36,3 +36,14 @@ test "a block may shed the low or the high that's shown, and not a kilowatt beyo
   expect run(edit registry, "LOAD mill summer 8.667; LOAD farm summer -0.667") == "OK 2"
   expect run(edit registry, "LOAD mill summer 11.333; LOAD farm summer -3.333") == "OK 3"
 }
+
+test "minus zero is zero, even as a target, and is shown as 0" {
+  var registry = registry_with("PROFILE w; FEEDER spare w=4; BLOCK spare 4 0; MOVE spare - spare")
+  expect run(edit registry, "FEEDER z w=-0; PROTECT z; BLOCK HTTP/1.1 -0 10%") == "OK 2"
+  expect run(edit registry, "SHOW FEEDER z") == "OK 2 2\nprotected\nload w 0"
+  expect run(edit registry, "SHOW BLOCK HTTP/1.1") == "OK 2 2\ntarget 0 tolerance 10%\nsheds w 0"
+  expect run(edit registry, "SHOW PROFILE w")
+    == "OK 2 3\ndemand 4\n"
+      + "block HTTP/1.1 sheds 0 low -0.4 high 0.4\n"
+      + "block spare sheds 4 low 4 high 4"
+}

@@ -31,6 +31,13 @@ test "every kind of edit is held to the tolerance, and not just a move" {
   }
 }
 
+test "a proposal that changes nothing gets a revision" {
+  var registry = registry_with("{grid}; OVERRIDE a winter 20 2")
+  before = copy registry.plan
+  expect run(edit registry, each("OVERRIDE a winter 20 2", "MOVE mill a a")) == "OK 2"
+  expect registry.plan == before
+}
+
 test "a block that was made before any profile has to fit the first one" {
   var registry = registry_with("BLOCK a 20 2; FEEDER mill")
   expect refusal_of(registry, "PROFILE winter mill=20") == "ERR out_of_tolerance a winter 0 18 22"
@@ -218,6 +225,13 @@ test "an override replaces the ordinary figures under its own profile, and only 
     == "ERR out_of_tolerance a summer 24 24.321 39.68"
   expect refusal_of(registry, "REMOVE OVERRIDE a summer")
     == "ERR out_of_tolerance a summer 24 18 22"
+}
+
+test "an override that equals the ordinary figures doesn't follow them" {
+  var registry = registry_with("FEEDER spare; BLOCK spare 4 0; MOVE spare - spare")
+  expect run(edit registry, "PROFILE w spare=4; OVERRIDE spare w 4 0") == "OK 2"
+  expect run(edit registry, "BLOCK spare 9 1") == "OK 3"
+  expect refusal_of(registry, "REMOVE OVERRIDE spare w") == "ERR out_of_tolerance spare w 4 8 10"
 }
 
 test "an override needs a registered block and profile, and only one that exists can be removed" {

@@ -122,3 +122,11 @@ test "what a browser posts to the port isn't run" {
     expect send("ann", "LIST PROFILES") == "OK 0 0"
   })
 }
+
+test "a first line that looks like a browser's is answered if a blank line comes before it" {
+  with_server(() => {
+    expect send("ann", "PROFILE w; BLOCK HTTP/1.1 0 10%") == "OK 1"
+    expect send("bo", "\nSHOW BLOCK HTTP/1.1") == "OK 1 2\ntarget 0 tolerance 10%\nsheds w 0"
+    expect send("cy", "SHOW BLOCK HTTP/1.1") == ""
+  })
+}
