@@ -5,28 +5,30 @@ import sys
 from pathlib import Path
 
 sys.path.append(str(Path(__file__).resolve().parent.parent / "test"))
-from harness import Planner, fill, kill_while_busy, server, server_after_kill, stop
+from harness import Planner, kill_while_busy, server, server_after_kill, stop
+from registries import MAX_BLOCKS, FullRegistry, loads, names
 
-blocks = [f"{i:b>24}" for i in range(500)]
-profiles = [f"p{j}" for j in range(300)]
-feeders = [f"f{i}" for i in range(20_000)]
-
-
-def loads(names):
-    return " ".join(f"{name}=1" for name in names)
+# Feeder f0 is spare, and the last block is empty.
+registry = FullRegistry(
+    blocks=names("b", MAX_BLOCKS, 24),
+    figures="0 1000",
+    home=lambda feeder: None if feeder == 0 else (feeder - 1) % 499,
+    override=lambda block, profile: "0 100%" if block < 250 else None,
+)
+feeders, blocks, profiles = registry.feeders, registry.blocks, registry.profiles
 
 
 def refused(edits):
     return ";".join(edits + ["PROTECT nobody"])
 
 
-# Each has a number of planners, and their line. The last block is empty.
+# Each has a number of planners, and their line.
 workloads = {
     "short lines": (500, "LOAD f0 p0 1"),
     "short refused lines": (500, "PROTECT nobody"),
     "many loads": (8, ";".join(["LOAD f0 p299 1"] * 50_000)),
-    "new feeders": (8, ";".join([f"REMOVE FEEDER f0;FEEDER f0 {loads(profiles)}"] * 300)),
-    "new profiles": (8, ";".join([f"REMOVE PROFILE p299;PROFILE p299 {loads(feeders)}"] * 4)),
+    "new feeders": (8, ";".join([f"REMOVE FEEDER f0;FEEDER f0 {loads(profiles, lambda _: 1)}"] * 300)),
+    "new profiles": (8, ";".join([f"REMOVE PROFILE p299;PROFILE p299 {loads(feeders, lambda _: 1)}"] * 4)),
     "removed profiles": (8, refused([f"REMOVE PROFILE {name}" for name in profiles])),
     "removed blocks": (8, ";".join([f"REMOVE BLOCK {blocks[-1]};BLOCK {blocks[-1]} 0 0"] * 25_000)),
     "merges": (30, refused([f"MERGE f{i} f0" for i in range(1, 20_000)])),
@@ -34,12 +36,7 @@ workloads = {
 }
 
 with server("data", memory="256M") as process:
-    planner = Planner()
-    fill(planner)
-    moves = [f"MOVE {name} - {blocks[i % 499]}" for i, name in enumerate(feeders[1:])]
-    planner.accept(";".join([f"BLOCK {name} 0 1000" for name in blocks] + moves))
-    for name in blocks[:250]:
-        planner.accept(";".join(f"OVERRIDE {name} {profile} 0 100%" for profile in profiles))
+    registry.register(Planner())
     stop(process)
 
 for name, (planner_count, line) in workloads.items():

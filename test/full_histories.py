@@ -6,55 +6,51 @@ import random
 from contextlib import ExitStack
 
 from harness import Planner, server, server_after_kill, stop, timed
+from registries import MAX_BLOCKS, MAX_FEEDERS, MAX_PROFILES, FullRegistry, loads, names
 
 MEMORY = "256M"
 draw = random.Random(23)
 
-# Long names for the feeders would make each profile's line ten times as long, so slow/ has those.
-feeders = [f"f{i}" for i in range(20_000)]
-blocks = [f"{i:b>64}" for i in range(500)]
-profiles = [f"{i:p>64}" for i in range(300)]
+
+def draw_load(_position):
+    """It's small enough for a block to hold 40, and large enough to be saved at the widest size."""
+    return str(draw.randint(-5_000_000, 20_000_000) / 1000)
 
 
-def loads(names):
-    """They're small enough for a block to hold 40, and large enough to be saved at the widest size."""
-    return " ".join(f"{name}={draw.randint(-5_000_000, 20_000_000) / 1000}" for name in names)
-
-
-def override(block, profile):
-    return f"OVERRIDE {block} {profile} {draw.randint(0, 50_000) / 1000}% 100%"
-
-
-def overridden(block):
+def draw_override(block, profile):
     """README.md only asks for more memory once most blocks have an override under most profiles."""
-    return profiles if block in blocks[:250] else profiles[:150]
+    return f"{draw.randint(0, 50_000) / 1000}% 100%" if block < 250 or profile < 150 else None
 
 
-def register_everything(planner):
-    planner.accept(";".join(f"FEEDER {name}" for name in feeders))
-    columns = [loads(feeders) for _ in range(6)]
-    for at in range(0, 300, 3):
-        planner.accept(";".join(f"PROFILE {name} {draw.choice(columns)}" for name in profiles[at : at + 3]))
+# Drawing every load would be slow, so each profile has one of six columns.
+columns = draw.choices([list(map(draw_load, range(MAX_FEEDERS))) for _ in range(6)], k=MAX_PROFILES)
 
-    moves = [f"MOVE {feeder} - {blocks[i % 499]}" for i, feeder in enumerate(feeders[2:])]
-    planner.accept(";".join([f"BLOCK {block} 0 1000000" for block in blocks] + moves))
-    for at in range(0, 500, 20):
-        revision = planner.accept(";".join(override(b, p) for b in blocks[at : at + 20] for p in overridden(b)))
-    return revision
+# Long names for the feeders would make each profile's line ten times as long, so slow/ has those.
+# Feeders f0 and f1 are spare, and the last block is empty.
+registry = FullRegistry(
+    profiles=names("p", MAX_PROFILES, 64),
+    blocks=names("b", MAX_BLOCKS, 64),
+    load=lambda feeder, profile: columns[profile][feeder],
+    home=lambda feeder: None if feeder < 2 else (feeder - 2) % 499,
+    override=draw_override,
+    late_profiles=MAX_PROFILES,
+    feeders_per_line=MAX_FEEDERS,
+)
+feeders, blocks, profiles = registry.feeders, registry.blocks, registry.profiles
 
 
 def draw_proposals():
-    """They have every kind of edit, in pairs that leave every quota full again. Feeders f0 and f1 are
-    spare, and the last block is empty."""
-    profile, block, empty = draw.choice(profiles[:150]), draw.choice(blocks), blocks[-1]
-    new_profile = [f"PROFILE {profile} {loads(feeders)}"] + [override(name, profile) for name in blocks]
-    new_block = [f"BLOCK {empty} 0 1000000"] + [override(empty, name) for name in overridden(empty)]
+    """They have every kind of edit, in pairs that leave every quota full again."""
+    i, j = draw.randrange(MAX_BLOCKS), draw.randrange(150)
+    block, profile, empty = blocks[i], profiles[j], blocks[-1]
+    new_profile = [f"PROFILE {profile} {loads(feeders, draw_load)}"] + registry.override_edits(profiles=[j])
+    new_block = [f"BLOCK {empty} {registry.figures}"] + registry.override_edits(blocks=[MAX_BLOCKS - 1])
     pairs = [
         (f"REMOVE PROFILE {profile}", ";".join(new_profile)),
         (f"REMOVE BLOCK {empty}", ";".join(new_block)),
-        ("REMOVE FEEDER f0", f"FEEDER f0 {loads(profiles)}"),
-        ("MERGE f0 f1", f"FEEDER f0 {loads(profiles)}"),
-        (f"REMOVE OVERRIDE {block} {profile}", override(block, profile)),
+        ("REMOVE FEEDER f0", f"FEEDER f0 {loads(profiles, draw_load)}"),
+        ("MERGE f0 f1", f"FEEDER f0 {loads(profiles, draw_load)}"),
+        (f"REMOVE OVERRIDE {block} {profile}", f"OVERRIDE {block} {profile} {draw_override(i, j)}"),
         (f"MOVE f0 - {block}", f"MOVE f0 {block} -; LOAD {draw.choice(feeders)} {profile} 1"),
         ("PROTECT f0", "UNPROTECT f0"),
     ]
@@ -70,7 +66,7 @@ with ExitStack() as running:
     process = running.enter_context(server("data", memory=MEMORY))
     planner = Planner()
     with timed("register everything"):
-        revision = register_everything(planner)
+        revision = registry.register(planner)
 
     for ending in ["stop", "kill"]:
         for proposal in draw_proposals():

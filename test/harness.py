@@ -2,6 +2,7 @@
 # and PORT.
 import os
 import resource
+import signal
 import socket
 import subprocess
 import time
@@ -11,6 +12,7 @@ from pathlib import Path
 
 PROGRAM, PORT = os.environ["PROGRAM"], int(os.environ["PORT"])
 LOG = Path("server.log")  # of the latest server
+MAX_LINE = 4 << 20
 
 
 @contextmanager
@@ -77,6 +79,20 @@ class Planner:
         return [self.replies.readline().rstrip("\n") for _ in range(int(count))]
 
 
+def send_together(process, lines, finish):
+    """Returns a planner for each line, who has sent it while the server was paused."""
+    planners = [Planner() for _ in lines]
+    for planner in planners:
+        planner.ask("LIST PROFILES")  # The server has now accepted this connection.
+    process.send_signal(signal.SIGSTOP)
+    for planner, line in zip(planners, lines):
+        planner.socket.sendall(f"{line}\n".encode())
+        if finish:
+            planner.socket.shutdown(socket.SHUT_WR)
+    process.send_signal(signal.SIGCONT)
+    return planners
+
+
 @contextmanager
 def timed(what):
     start = time.monotonic()
@@ -121,17 +137,6 @@ def kill_while_busy(folder, memory, lines, seconds):
     with server_after_kill(folder, memory) as process:
         assert int(Planner().send("LIST PROFILES").split()[1]) >= max(revisions, default=0)
         stop(process)
-
-
-def fill(planner, load=lambda feeder, profile: 2.5, profile_count=300):
-    """Registers the profiles p0 to p299, and then the feeders f0 to f19999, 100 to a line."""
-    profiles = range(profile_count)
-    planner.accept(";".join(f"PROFILE p{j}" for j in profiles))
-    for at in range(0, 20_000, 100):
-        revision = planner.accept(";".join(
-            f"FEEDER f{i} " + " ".join(f"p{j}={load(i, j)}" for j in profiles) for i in range(at, at + 100)
-        ))
-    assert revision == 201
 
 
 def expect_demand(profile, revision, demand):

@@ -1,15 +1,11 @@
 #!/usr/bin/env python3
 # Runs the built server on real sockets and a real disk: many planners and a kill,
-# lines with no ending, a full server, one with a memory limit, many blocks, and then the largest
-# registry that the quotas allow.
-import signal
+# lines with no ending, a full server, one with a memory limit, and many blocks.
 import socket
 import time
 from concurrent.futures import ThreadPoolExecutor
 
-from harness import Planner, server, stop, timed
-
-MAX_LINE = 4 << 20
+from harness import MAX_LINE, Planner, send_together, server
 
 
 def many_planners():
@@ -92,20 +88,6 @@ def full_server():
         assert Planner().accept("PROFILE late") == len(planners) + 1
 
 
-def send_together(process, lines, finish):
-    """Returns a planner for each line, who has sent it while the server was paused."""
-    planners = [Planner() for _ in lines]
-    for planner in planners:
-        planner.ask("LIST PROFILES")  # The server has now accepted this connection.
-    process.send_signal(signal.SIGSTOP)
-    for planner, line in zip(planners, lines):
-        planner.socket.sendall(f"{line}\n".encode())
-        if finish:
-            planner.socket.shutdown(socket.SHUT_WR)
-    process.send_signal(signal.SIGCONT)
-    return planners
-
-
 def send_and_finish(process, lines):
     """Planners send a line each and close their sending side, as `nc -N` does. Returns their replies."""
     return [planner.replies.read() for planner in send_together(process, lines, finish=True)]
@@ -180,126 +162,6 @@ def many_blocks():
     assert not slower, f"these are over three times slower: {slower}"
 
 
-def largest_registry():
-    """20,000 feeders in 500 blocks under 300 profiles, with the longest names."""
-    feeders = [f"{i:f>64}" for i in range(20_000)]
-    blocks = [f"{i:b>64}" for i in range(500)]
-    profiles = [f"p{i}" for i in range(299)]
-    loads = " ".join(f"{profile}=2.5" for profile in profiles)
-
-    def home(index, shift=0):
-        return blocks[(index + shift) % 500]
-
-    def expect_whole(planner):
-        assert planner.ask("LIST FEEDERS") == sorted(
-            f"{feeder} block {home(i, 1)}" for i, feeder in enumerate(feeders)
-        )
-        assert planner.ask(f"SHOW BLOCK {blocks[0]}")[1:301] == [
-            f"sheds {profile} 100" for profile in profiles + ["last"]
-        ]
-
-    with server("large"):
-        planner = Planner()
-        with timed("register everything"):
-            planner.accept(";".join(f"PROFILE {profile}" for profile in profiles))
-            for at in range(0, 20_000, 1_250):
-                planner.accept(";".join(f"FEEDER {name} {loads}" for name in feeders[at : at + 1_250]))
-            planner.accept("PROFILE last " + " ".join(f"{feeder}=2.5" for feeder in feeders))
-            moves = [f"MOVE {feeder} - {home(i)}" for i, feeder in enumerate(feeders)]
-            planner.accept(";".join([f"BLOCK {block} 100 1" for block in blocks] + moves))
-        with timed("move every feeder"):
-            planner.accept(";".join(f"MOVE {f} {home(i)} {home(i, 1)}" for i, f in enumerate(feeders)))
-        with timed("change one load"):
-            planner.accept(f"LOAD {feeders[0]} last 2.5")
-        refusal = planner.send(f"LOAD {feeders[0]} last 3.501")
-        assert refusal == f"ERR out_of_tolerance {blocks[1]} last 101.001 99 101", refusal
-
-        # The longest line is read, even when it's the costliest kind to parse.
-        crowded = ("FEEDER new " + " ".join(f"{i:x}=1" for i in range(520_000))).ljust(MAX_LINE)
-        assert planner.send(crowded) == "ERR too_many feeder"
-        assert Planner().send(crowded + " ") == "ERR too_long"
-
-    with timed("start after a kill, read and stop"), server("large") as process:
-        expect_whole(Planner())
-        stop(process)
-
-    with timed("start from a snapshot and read"), server("large"):
-        expect_whole(Planner())
-
-    def read_listing(planner):
-        assert planner.replies.readline().startswith("OK ")
-        return len(planner.replies.read(listing_size))
-
-    # Together these replies are larger than the memory limit, so they have to take turns.
-    listing_size = 20_000 * len(f"{feeders[0]} block {blocks[0]}\n")
-    with timed("100 planners list every feeder"), server("large", memory="256M") as process:
-        planners = send_together(process, ["LIST FEEDERS"] * 100, finish=False)
-        with ThreadPoolExecutor(100) as pool:
-            assert list(pool.map(read_listing, planners)) == [listing_size] * 100
-
-    every_override(feeders, blocks, profiles + ["last"])
-    merge_everything(feeders, blocks, profiles + ["last"])
-
-
-def every_override(feeders, blocks, profiles):
-    """Gives each block of the largest registry an override under each profile, in the memory that
-    README.md asks for. A block sheds 100 MW of 50,000, and its tolerance is least under its own profile."""
-
-    def tolerance(block, profile):
-        return "0.001%" if profile == block % 300 else "1"
-
-    def expect_whole(planner):
-        margins = [f"{name} {profiles[i % 300]} 0.5" for i, name in enumerate(blocks)]
-        assert planner.ask("LIST MARGINS") == sorted(margins)
-        assert planner.ask("SHOW PROFILE last") == ["demand 50000"] + sorted(
-            f"block {name} sheds 100 " + ("low 99.5 high 100.5" if i == 299 else "low 99 high 101")
-            for i, name in enumerate(blocks)
-        )
-        assert planner.ask(f"SHOW BLOCK {blocks[7]}")[301:601] == [
-            f"override {name} target 0.2% tolerance {tolerance(7, j)}" for j, name in enumerate(profiles)
-        ]
-
-    overrides = [
-        f"OVERRIDE {block} {profile} 0.2% {tolerance(i, j)}"
-        for i, block in enumerate(blocks)
-        for j, profile in enumerate(profiles)
-    ]
-    with server("large", memory="384M") as process:
-        planner = Planner()
-        with timed("override everything"):
-            for at in range(0, len(overrides), 10_000):
-                planner.accept(";".join(overrides[at : at + 10_000]))
-        with timed("change one load, with every override"):
-            refusal = planner.send(f"LOAD {feeders[0]} last 3.503")
-        assert refusal == f"ERR out_of_tolerance {blocks[1]} last 101.003 99.003 101.002", refusal
-        expect_whole(planner)
-        stop(process)
-
-    with timed("start with every override and read"), server("large", memory="384M"):
-        expect_whole(Planner())
-
-
-def merge_everything(feeders, blocks, profiles):
-    """Merges each block's 40 feeders into one, in a single line, in the registry with every override."""
-
-    def expect_whole(planner):
-        assert planner.ask("LIST FEEDERS") == sorted(
-            f"{feeder} block {blocks[(i + 1) % 500]}" for i, feeder in enumerate(feeders[:500])
-        )
-        assert planner.ask(f"SHOW FEEDER {feeders[0]}")[1:] == [f"load {name} 100" for name in profiles]
-        assert (planner.ask("SHOW PROFILE last"), planner.ask("LIST MARGINS")) == standings
-
-    with server("large", memory="384M"):
-        planner = Planner()
-        standings = planner.ask("SHOW PROFILE last"), planner.ask("LIST MARGINS")
-        with timed("merge 19,500 feeders"):
-            planner.accept(";".join(f"MERGE {feeders[i]} {feeders[i - 500]}" for i in range(19_999, 499, -1)))
-        expect_whole(planner)
-
-    with timed("start after the merges and a kill, and read"), server("large", memory="384M"):
-        expect_whole(Planner())
-
-
 many_planners()
 last_line_with_no_ending()
 file_cut_anywhere()
@@ -307,4 +169,3 @@ full_server()
 one_shot_planners()
 memory_to_spare()
 many_blocks()
-largest_registry()
