@@ -161,10 +161,10 @@ one that's short of memory can crash.
   lines and `too_many` have examples instead.
 - That acknowledged changes survive kills, power failures and full or failing disks, and that no
   proposal is half saved. Those run in simulation, with one planner and with several waiting at once,
-  and test/run.py also kills the built server. Damage to saved files is another matter: if a killed
+  and scripts also kill the built server. Damage to saved files is another matter: if a killed
   server's log loses its end, the next start goes on without those changes, and only logs a warning.
 - That overrides keep their blocks and profiles across a restart, and that data from before shares,
-  or before merges, opens with the same map and revision. test/run.py has files that such builds saved.
+  or before merges, opens with the same map and revision. test/old_data has files that such builds saved.
   That a full registry from an earlier build opens in the memory above was only measured by hand.
 - That a full registry keeps serving, saves at SIGTERM and is back within 10 s of a kill, in the memory
   above. Scripts try that after each kind of edit, and with many planners sending the costliest lines. The

@@ -18,30 +18,34 @@ registry = FullRegistry(
 feeders, blocks, profiles = registry.feeders, registry.blocks, registry.profiles
 
 
-def refused(edits):
-    return ";".join(edits + ["PROTECT nobody"])
+def accepted(planner_count, edits):
+    return [";".join(edits)] * planner_count, None
 
 
-# Each has a number of planners, and their line.
+def refused(planner_count, edits):
+    return [";".join(edits + ["PROTECT nobody"])] * planner_count, "ERR unknown feeder nobody"
+
+
+# Each has a line for each planner, and the refusal that it gets, if any.
 workloads = {
-    "short lines": (500, "LOAD f0 p0 1"),
-    "short refused lines": (500, "PROTECT nobody"),
-    "many loads": (8, ";".join(["LOAD f0 p299 1"] * 50_000)),
-    "new feeders": (8, ";".join([f"REMOVE FEEDER f0;FEEDER f0 {loads(profiles, lambda _: 1)}"] * 300)),
-    "new profiles": (8, ";".join([f"REMOVE PROFILE p299;PROFILE p299 {loads(feeders, lambda _: 1)}"] * 4)),
-    "removed profiles": (8, refused([f"REMOVE PROFILE {name}" for name in profiles])),
-    "removed blocks": (8, ";".join([f"REMOVE BLOCK {blocks[-1]};BLOCK {blocks[-1]} 0 0"] * 25_000)),
-    "merges": (30, refused([f"MERGE f{i} f0" for i in range(1, 20_000)])),
-    "overrides": (8, ";".join([f"OVERRIDE {blocks[0]} p299 0 100%"] * 20_000)),
+    "short lines": accepted(500, ["LOAD f0 p0 1"]),
+    "short refused lines": refused(500, []),
+    "many loads": accepted(8, ["LOAD f0 p299 1"] * 50_000),
+    "new feeders": accepted(8, ["REMOVE FEEDER f0", f"FEEDER f0 {loads(profiles, lambda _: 1)}"] * 300),
+    "new profiles": accepted(8, ["REMOVE PROFILE p299", f"PROFILE p299 {loads(feeders, lambda _: 1)}"] * 4),
+    "removed profiles": refused(8, [f"REMOVE PROFILE {name}" for name in profiles]),
+    "removed blocks": accepted(8, [f"REMOVE BLOCK {blocks[-1]}", f"BLOCK {blocks[-1]} 0 0"] * 25_000),
+    "merges": refused(30, [f"MERGE f{i} f0" for i in range(1, 20_000)]),
+    "overrides": accepted(8, [f"OVERRIDE {blocks[0]} p299 0 100%"] * 20_000),
 }
 
 with server("data", memory="256M") as process:
     registry.register(Planner())
     stop(process)
 
-for name, (planner_count, line) in workloads.items():
+for name, (lines, refusal) in workloads.items():
     print(name, flush=True)
-    kill_while_busy("data", "256M", [line] * planner_count, seconds=25)
+    kill_while_busy("data", "256M", lines, seconds=25, refusal=refusal)
 
 # What one run leaves in the log counts against the next.
 print("many short runs", flush=True)

@@ -60,12 +60,16 @@ class Planner:
         self.socket.sendall(f"{line}\n".encode())
         return self.replies.readline().rstrip("\n")
 
+    def send_last(self, contents):
+        """Sends the bytes and closes the sending side, as `nc -N` does. Returns all that comes back."""
+        with self.socket, self.replies:
+            self.socket.sendall(contents)
+            self.socket.shutdown(socket.SHUT_WR)
+            return self.replies.read()
+
     def leave(self):
         """Hangs up, and waits for the server to do the same."""
-        self.socket.shutdown(socket.SHUT_WR)
-        assert self.replies.read() == ""
-        self.replies.close()
-        self.socket.close()
+        assert self.send_last(b"") == ""
 
     def accept(self, line):
         reply = self.send(line)
@@ -80,7 +84,8 @@ class Planner:
 
 
 def send_together(process, lines, finish):
-    """Returns a planner for each line, who has sent it while the server was paused."""
+    """Returns a planner for each line, who has sent it while the server was paused. With `finish`,
+    each has also closed their sending side."""
     planners = [Planner() for _ in lines]
     for planner in planners:
         planner.ask("LIST PROFILES")  # The server has now accepted this connection.
@@ -111,9 +116,9 @@ def server_after_kill(folder, memory):
         yield process
 
 
-def kill_while_busy(folder, memory, lines, seconds):
+def kill_while_busy(folder, memory, lines, seconds, refusal=None):
     """A planner for each line sends it again and again, until the server is killed. Expects each
-    reply to be `OK` or a refusal of `PROTECT nobody`, and every acknowledged change to be kept."""
+    reply to be `refusal` if that's given and else `OK`, and every acknowledged change to be kept."""
 
     def keep_sending(planner, line):
         replies = []
@@ -129,9 +134,8 @@ def kill_while_busy(folder, memory, lines, seconds):
 
     replies = [reply for sender in senders for reply in sender.result()]
     assert replies, "nobody was answered"
-    accepted = [reply for reply in replies if reply != "ERR unknown feeder nobody"]
-    assert all(reply.startswith("OK ") for reply in accepted), set(accepted)
-    revisions = [int(reply.split()[1]) for reply in accepted]
+    assert all(reply == refusal if refusal else reply.startswith("OK ") for reply in replies), set(replies)
+    revisions = [int(reply.split()[1]) for reply in replies if reply != refusal]
     assert len(set(revisions)) == len(revisions)
 
     with server_after_kill(folder, memory) as process:
