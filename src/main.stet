@@ -10,9 +10,8 @@ import system
 import tasks
 import server/listener
 import server/state_machine
-import ./engine { Engine, SavedWork, SnapshotLine }
+import ./engine { Engine, SavedWork, SnapshotLine, State }
 import ./queries
-import ./snapshot { State }
 import ./talk
 
 data Options is cli.Cli {

@@ -61,10 +61,38 @@ pub type Edit =
   | remove_override(block: Name, profile: Name)
   | merge(Merger)
 
+// Nothing saves a Plan whole now. This remains so that older data opens, in `snapshot.read_whole`.
 pub Plan is Bytes { is_saved = true }
+
+// The log holds edits.
 pub Edit is Bytes { is_saved = true }
 
 pub fn Plan.new() -> Plan { Plan {} }
+
+// Returns none unless these meet Plan's claims.
+pub fn Plan.of(
+  take profiles: List<Name>,
+  take feeders: Map<Name, Feeder>,
+  take blocks: Map<Name, Figures>,
+  take overrides: Map<Name, Map<Name, Figures>>,
+) -> Plan? {
+  if feeders.size > max_feeders { return none }
+  for at, profile in profiles {
+    if profiles[..at].has(profile) { return none }
+  }
+
+  for _, feeder in feeders {
+    if feeder.loads.size != profiles.size { return none }
+    if feeder.place is :block(name) and not blocks.has(name) { return none }
+  }
+
+  for block, by_profile in overrides {
+    if not blocks.has(block) { return none }
+    if not by_profile.all((profile, _) => profiles.has(profile)) { return none }
+  }
+
+  Plan { profiles, feeders, blocks, overrides }
+}
 
 pub fn Plan.feeder(self, name: Name) -> read Feeder fails Refusal {
   @feeders.get(name) else fail Refusal.unknown(:feeder, name)
@@ -425,43 +453,4 @@ fn Plan.remove_override(edit self, block: Name, profile: Name) fails Refusal {
   _ = @profile_index(profile)
   if @override(block, profile) is none { fail Refusal.no_override(block, profile) }
   _ = @overrides[block].swap_remove(profile)
-}
-
-// ## Saving a plan in parts
-
-pub type Part =
-  | profile(Name)
-  | block(name: Name, figures: Figures, overrides: Map<Name, Figures>)
-  | feeder(name: Name, feeder: Feeder)
-
-// Each part comes after those that it refers to. Blocks and feeders keep their order, which decides
-// the one that a refusal names.
-pub fn Plan.each_part(self, save: fn(take Part)) {
-  for name in @profiles { save(:profile(name)) }
-  for name, figures in @blocks { save(:block(name, figures, @overrides.get(name) else Map())) }
-  for name, feeder in @feeders { save(:feeder(name, feeder)) }
-}
-
-// Returns false if the part doesn't fit the ones before it.
-pub fn Plan.add_part(edit self, part: Part) -> Bool {
-  match part {
-    :profile(name) => {
-      if @profiles.has(name) or not @feeders.is_empty() { return false }
-      @profiles.push(name)
-    }
-    :block(name, figures, overrides) => {
-      if @blocks.has(name) { return false }
-      if not overrides.all((profile, _) => @profiles.has(profile)) { return false }
-      @blocks[name] = figures
-      if not overrides.is_empty() { @overrides[name] = overrides }
-    }
-    :feeder(name, feeder) => {
-      if @feeders.has(name) or @feeders.size >= max_feeders { return false }
-      if feeder.loads.size != @profiles.size { return false }
-      if feeder.place is :block(block) and not @blocks.has(block) { return false }
-      @feeders[name] = feeder
-    }
-  }
-
-  true
 }

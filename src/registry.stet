@@ -19,6 +19,8 @@ pub data Proposal {
   saved_work: Duration = 0s,  // How much of `State.work` a snapshot held when this was sent.
 }
 
+// Nothing saves a Registry whole now. This remains so that older data opens, in
+// `snapshot.read_whole`.
 pub Registry is Bytes { is_saved = true }
 
 pub Proposal is Bytes {

@@ -1,71 +1,71 @@
-// The engine's state, and when and how it's saved.
+// The form in which a registry is saved, and how it's read back.
+//
+// A snapshot is a series of small rows, since to save a full registry whole would take several
+// times its own memory. It has a row for each profile, block and feeder, and then one that ends it.
 import bytes { Bytes }
-import server/state_machine
-import ./plan { Part, Plan }
-import ./refusal { Refusal }
-import ./registry { Proposal, Registry, Revision }
-import ./replay
-
-pub type State {
-  pub readonly registry: Registry = Registry.new(),
-  // The work of every proposal that has been run since a snapshot was loaded.
-  work: Duration = 0s,
-  // The rows that have been loaded so far, which needn't be within tolerance until the last.
-  draft: Plan = Plan.new(),
-}
-
-pub fn State.new() -> State { State {} }
-
-// ## When a snapshot is due
-
-// A start has 10 s to load a snapshot, and to redo this much work and one more proposal. The
-// slowest proposal takes 5 s.
-const max_unsaved_work = 2s
-
-// Why a proposal wasn't accepted. After `snapshot_due`, it hasn't been run or logged.
-pub type Denial = refused(Refusal) | snapshot_due(work: Duration)
-
-pub fn State.check_unsaved_work(self, proposal: Proposal) fails Denial {
-  // It's negative if the engine has loaded the snapshot again, as it does when the disk is full.
-  unsaved = @work - proposal.saved_work
-  if unsaved < 0s or unsaved >= max_unsaved_work { fail Denial.snapshot_due(@work) }
-}
-
-pub fn State.propose(edit self, proposal: Proposal) -> Revision fails Denial {
-  @work += replay.work(@registry.plan, proposal.edits)
-  @registry.propose(proposal) catch reason { fail Denial.refused(reason) }
-}
-
-// ## Rows
-// To save a full registry whole would take several times its own memory.
+import ./figures { Figures }
+import ./plan { Feeder, Plan }
+import ./registry { Registry, Revision }
+import ./values { Name }
 
 pub type Row = part(Part) | end(Revision)
 
+pub type Part =
+  | profile(Name)
+  | block(name: Name, figures: Figures, overrides: Map<Name, Figures>)
+  | feeder(name: Name, feeder: Feeder)
+
 pub Row is Bytes { is_saved = true }
 
-pub State is state_machine.InRows {
-  Row = Row
-
-  fn each_row(self, save: fn(take Row)) {
-    @registry.plan.each_part(part => save(:part(part)))
-    save(:end(@registry.revision))
+// Blocks and feeders keep their order, which decides the one that a refusal names.
+pub fn each_row(registry: Registry, save: fn(take Row)) {
+  plan = registry.plan
+  for name in plan.profiles { save(:part(:profile(name))) }
+  for name, figures in plan.blocks {
+    save(:part(:block(name, figures, plan.overrides.get(name) else Map())))
   }
 
-  // The engine has already refused a snapshot whose files are damaged, so only a bug makes this
-  // panic.
-  fn restore(edit self, row: Row) {
-    match row {
-      :part(part) => if not @draft.add_part(part) { panic("a snapshot's rows don't make a plan") }
-      :end(revision) => {
-        loaded = Registry.of(replace(edit @draft, Plan.new()), revision)
-        @registry = loaded else panic("a snapshot's plan isn't within tolerance")
-      }
-    }
-  }
-
-  // Earlier builds saved the Registry whole.
-  fn restore_whole(edit self, saved: [u8]) -> Bool {
-    @registry = bytes.try_decode<Registry>(saved) else return false
-    true
-  }
+  for name, feeder in plan.feeders { save(:part(:feeder(name, feeder))) }
+  save(:end(registry.revision))
 }
+
+// ## Loading
+
+// The parts that have been read so far, which needn't keep any rule until the last.
+pub type Loader {
+  profiles: List<Name> = [],
+  feeders: Map<Name, Feeder> = Map(),
+  blocks: Map<Name, Figures> = Map(),
+  overrides: Map<Name, Map<Name, Figures>> = Map(),
+}
+
+pub fn Loader.new() -> Loader { Loader {} }
+
+// Returns the registry once its last row has come, and is then empty again. The engine has already
+// refused a snapshot whose files are damaged, so only a bug makes this panic.
+pub fn Loader.add(edit self, row: Row) -> Registry? {
+  match row {
+    :part(:profile(name)) => @profiles.push(name)
+    :part(:block(name, figures, overrides)) => {
+      if @blocks.has(name) { panic("a snapshot has a block twice") }
+      @blocks[name] = figures
+      if not overrides.is_empty() { @overrides[name] = overrides }
+    }
+    :part(:feeder(name, feeder)) => {
+      if @feeders.has(name) { panic("a snapshot has a feeder twice") }
+      @feeders[name] = feeder
+    }
+    :end(revision) => return replace(edit self, Loader.new()).finish(revision)
+  }
+
+  none
+}
+
+fn Loader.finish(take self, revision: Revision) -> Registry {
+  Loader { profiles, feeders, blocks, overrides } = take self
+  plan = Plan.of(profiles, feeders, blocks, overrides) else panic("a snapshot's rows aren't a plan")
+  Registry.of(plan, revision) else panic("a snapshot's plan isn't within tolerance")
+}
+
+// Reads a snapshot from before there were rows, when the Registry was saved whole.
+pub fn read_whole(saved: [u8]) -> Registry? { bytes.try_decode<Registry>(saved) }

@@ -1,11 +1,12 @@
 import sim
 import tasks
+import ./engine { State }
 import ./helpers { grid, registry_with, run }
 import ./model { Model, Step, opening }
 
 fn rows_of(registry: Registry) -> List<Row> {
   var rows = List<Row>()
-  State { registry }.each_row(row => rows.push(row))
+  each_row(registry, row => rows.push(row))
   rows
 }
 
