@@ -12,8 +12,8 @@ pub fn run(edit registry: Registry, line: Str) -> Text {
 
   match request {
     :ask(query) => queries.reply(registry, query).trim_end()
-    :propose(proposal) => {
-      revision = registry.propose(proposal) catch reason { return "ERR {reason.words()}" }
+    :propose(edits) => {
+      revision = registry.propose(edits) catch reason { return "ERR {reason.words()}" }
       "OK {revision}"
     }
   }

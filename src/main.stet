@@ -10,7 +10,8 @@ import system
 import tasks
 import server/listener
 import server/state_machine
-import ./engine { Engine, SavedWork, SnapshotLine, State }
+import ./engine { Engine, State }
+import ./pacing { SavedWork, SnapshotQueue }
 import ./queries
 import ./talk
 
@@ -29,14 +30,14 @@ fn main() {
 
 fn serve(address: net.Address, folder: Path) {
   with Engine = state_machine.new(),
-      SnapshotLine = semaphore.Semaphore.new(1),
-      SavedWork = engine.Mark {} {
+      SnapshotQueue = semaphore.Semaphore.new(1),
+      SavedWork = pacing.MeterReading {} {
     state_machine.run(
       Engine,
       folder,
       State.new,
-      execute: (edit state, proposal) => state.propose(proposal),
-      precheck: (state, proposal) => state.check_unsaved_work(proposal),
+      execute: (edit state, command) => state.execute(command),
+      precheck: (state, command) => state.meter.check(command),
       look_up: (state, question) => queries.answer(state.registry, question),
       serve: () => {
         listen(address)

@@ -2,7 +2,6 @@
 import ./figures { Figure, Figures, Percent, Share }
 import ./plan { Edit, Merger }
 import ./queries { Query }
-import ./registry { Proposal }
 import ./values { Amount, Load, Megawatts, Name }
 
 pub const max_line_size = 4 << 20
@@ -13,7 +12,7 @@ const max_edits = 50_000
 // Stands for no block in a MOVE. It isn't a Name.
 const no_block = "-"
 
-pub type Request = propose(Proposal) | ask(Query)
+pub type Request = propose(List<Edit>) | ask(Query)
 
 pub type BadLine =
   | not_a_command
@@ -44,14 +43,14 @@ fn parse_query(text: Str) -> Query? {
   }
 }
 
-fn parse_proposal(text: Str) -> Proposal fails BadLine {
+fn parse_proposal(text: Str) -> List<Edit> fails BadLine {
   var edits = List<Edit>()
   for part in text.split(';') {
     if edits.size >= max_edits { fail BadLine.too_many_edits }
     edits.push(parse_edit(part) else fail BadLine.bad_edit(edits.size + 1))
   }
 
-  Proposal { edits }
+  edits
 }
 
 fn parse_edit(text: Str) -> Edit? {

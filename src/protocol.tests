@@ -57,7 +57,7 @@ test "no line makes the parser panic" (rest: List<u8>) {
 
 test "the quota of edits can be reached but not passed" {
   line = "PROTECT a" + ";PROTECT a".repeat(49_999)
-  expect parse(line) is :propose(proposal) and proposal.edits.size == 50_000
+  expect parse(line) is :propose(edits) and edits.size == 50_000
   expect parse("{line};PROTECT a") fails :too_many_edits
 }
 

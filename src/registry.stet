@@ -13,20 +13,9 @@ pub type Registry { pub readonly plan: Plan, pub readonly revision: Revision }
   // loaded, so it calls the fast check, which is proved to agree with `is_within_tolerance`.
   claim shedding.find_breach(@plan) is none
 
-// Edits that are accepted or refused together.
-pub data Proposal {
-  edits: List<Edit>,
-  saved_work: Duration = 0s,  // How much of `State.work` a snapshot held when this was sent.
-}
-
 // Nothing saves a Registry whole now. This remains so that older data opens, in
 // `snapshot.read_whole`.
 pub Registry is Bytes { is_saved = true }
-
-pub Proposal is Bytes {
-  is_saved = true
-  skip saved_work
-}
 
 pub fn Registry.new() -> Registry { Registry { plan: Plan.new(), revision: 0 } }
 
@@ -35,15 +24,15 @@ pub fn Registry.of(take plan: Plan, revision: Revision) -> Registry? {
   if shedding.find_breach(plan) is none { Registry { plan, revision } } else { none }
 }
 
-// Makes all of the proposal's edits or none, and returns the new revision. Only the plan that they
+// Makes all of a proposal's edits or none, and returns the new revision. Only the plan that they
 // end with has to be within tolerance, so that feeders can be swapped.
-pub fn Registry.propose(edit self, proposal: Proposal) -> Revision fails Refusal {
+pub fn Registry.propose(edit self, edits: [Edit]) -> Revision fails Refusal {
   claim if succeeds { is_within_tolerance(@plan) }
-  claim if succeeds { leads_to(old @plan, proposal.edits, @plan) }
+  claim if succeeds { leads_to(old @plan, edits, @plan) }
   claim if fails { identical(self, old self) }
 
   // A proposal whose edits can all be made is accepted exactly when its plan is within tolerance.
-  claim if (old @plan).after(proposal.edits) returns wanted {
+  claim if (old @plan).after(edits) returns wanted {
     if is_within_tolerance(wanted) {
       succeeds
         and identical(@plan, wanted)
@@ -53,10 +42,10 @@ pub fn Registry.propose(edit self, proposal: Proposal) -> Revision fails Refusal
       fails :out_of_tolerance(breach) and has_breach(wanted, breach)
     }
   } else {
-    fails reason and is_stopped_by(old @plan, proposal.edits, reason)
+    fails reason and is_stopped_by(old @plan, edits, reason)
   }
 
-  draft = @plan.after(proposal.edits)
+  draft = @plan.after(edits)
   if shedding.find_breach(draft) is some(breach) { fail Refusal.out_of_tolerance(breach) }
 
   @plan = draft

@@ -5,6 +5,7 @@ import tasks
 import server/listener
 import server/state_machine
 import ./engine { Engine }
+import ./pacing
 import ./protocol { BadLine, max_line_size }
 import ./queries { Query, Question }
 import ./refusal { Refusal }
@@ -67,7 +68,7 @@ fn refuse_leftover(edit connection: listener.Connection) {
 
 fn respond(edit connection: listener.Connection, line: [u8]) -> Text {
   match protocol.parse(line) {
-    :propose(proposal) => "OK {engine.propose(proposal)}\n"
+    :propose(edits) => "OK {pacing.propose(edits)}\n"
     :ask(query) => ask(edit connection, query)
   }
 }
