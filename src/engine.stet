@@ -4,11 +4,12 @@ import error
 import tasks
 import server/state_machine
 import ./pacing { Command, Denial }
-import ./queries { Answer, Question }
+import ./queries { LookupResult, Lookup }
 import ./registry { Registry, Revision }
 import ./snapshot
 
-pub shared port Engine = state_machine.Machine<State, Command, Question, Revision, Denial, Answer>
+pub shared port Engine =
+  state_machine.Machine<State, Command, Lookup, Revision, Denial, LookupResult>
 
 pub type State {
   pub readonly registry: Registry = Registry.new(),

@@ -38,7 +38,7 @@ fn serve(address: net.Address, folder: Path) {
       State.new,
       execute: (edit state, command) => state.execute(command),
       precheck: (state, command) => state.meter.check(command),
-      look_up: (state, question) => queries.answer(state.registry, question),
+      look_up: (state, lookup) => queries.look_up(state.registry, lookup),
       serve: () => {
         listen(address)
         engine.save_before_stopping()

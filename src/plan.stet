@@ -50,7 +50,7 @@ pub type Edit =
   | add_profile(name: Name, load_by_feeder: Map<Name, Load>)
   | add_feeder(name: Name, load_by_profile: Map<Name, Load>)
   | set_load(feeder: Name, profile: Name, load: Load)
-  | set_block(name: Name, block: Figures)
+  | set_block(name: Name, figures: Figures)
   | set_override(block: Name, profile: Name, figures: Figures)
   | move(feeder: Name, from: Name?, to: Name?)  // none means no block.
   | protect(feeder: Name)
@@ -98,8 +98,8 @@ pub fn Plan.feeder(self, name: Name) -> read Feeder fails Refusal {
   @feeders.get(name) else fail Refusal.unknown(:feeder, name)
 }
 
-pub fn Plan.block(self, name: Name) -> Figures fails Refusal {
-  @blocks.get(name) else fail Refusal.unknown(:block, name)
+pub fn Plan.ordinary_figures(self, block: Name) -> Figures fails Refusal {
+  @blocks.get(block) else fail Refusal.unknown(:block, block)
 }
 
 pub fn Plan.override(self, block: Name, profile: Name) -> Figures? {
@@ -394,14 +394,18 @@ fn Plan.set_block(edit self, name: Name, figures: Figures) fails Refusal {
 }
 
 fn Plan.set_override(edit self, block: Name, profile: Name, figures: Figures) fails Refusal {
-  _ = @block(block)
+  @check_block(block)
   _ = @profile_index(profile)
   @overrides.get_or_insert(block, Map())[profile] = figures
 }
 
+fn Plan.check_block(self, name: Name) fails Refusal {
+  if not @blocks.has(name) { fail Refusal.unknown(:block, name) }
+}
+
 fn Plan.place_in(self, block: Name?) -> Place fails Refusal {
   name = block else return :spare
-  _ = @block(name)
+  @check_block(name)
   :block(name)
 }
 
@@ -442,14 +446,14 @@ fn Plan.remove_feeder(edit self, name: Name) fails Refusal {
 }
 
 fn Plan.remove_block(edit self, name: Name) fails Refusal {
-  _ = @block(name)
+  @check_block(name)
   if @feeders.any((_, feeder) => feeder.is_in(name)) { fail Refusal.not_empty(name) }
   _ = @blocks.swap_remove(name)
   _ = @overrides.swap_remove(name)
 }
 
 fn Plan.remove_override(edit self, block: Name, profile: Name) fails Refusal {
-  _ = @block(block)
+  @check_block(block)
   _ = @profile_index(profile)
   if @override(block, profile) is none { fail Refusal.no_override(block, profile) }
   _ = @overrides[block].swap_remove(profile)

@@ -15,14 +15,15 @@ pub type Query =
   | show_feeder(Name)
   | show_block(Name)
 
-// `room` is the size of the longest reply that the planner's connection has memory for.
-pub data Question { query: Query, room: Int }
+// A query, as it's sent to the engine. `room` is the size of the longest reply that the planner's
+// connection has memory for.
+pub data Lookup { query: Query, room: Int }
 
-pub type Answer = reply(Text) | needs_room(Size)
+pub type LookupResult = reply(Text) | needs_room(Size)
 
-pub fn answer(registry: Registry, question: Question) -> Answer {
-  text = reply(registry, question.query)
-  if text.size <= question.room { :reply(text) } else { :needs_room(text.size) }
+pub fn look_up(registry: Registry, lookup: Lookup) -> LookupResult {
+  text = reply(registry, lookup.query)
+  if text.size <= lookup.room { :reply(text) } else { :needs_room(text.size) }
 }
 
 // Returns the whole reply. Unless it's refused, that's `OK revision count` and that many lines.
@@ -37,7 +38,8 @@ fn reply_lines(plan: Plan, query: Query) -> List<Text> fails Refusal {
   match query {
     :list_profiles => plan.profiles.map(name => "{name}")
     :list_feeders => plan.feeders.map((name, feeder) => "{name} {feeder.place.words()}").sorted()
-    :list_blocks => plan.blocks.map((name, block) => "{name} {describe_figures(block)}").sorted()
+    :list_blocks =>
+      plan.blocks.map((name, figures) => "{name} {describe_figures(figures)}").sorted()
     :list_margins => describe_margins(plan)
     :show_profile(name) => describe_profile(plan, name)
     :show_feeder(name) => describe_feeder(plan, name)
@@ -76,7 +78,7 @@ fn describe_feeder(plan: Plan, name: Name) -> List<Text> fails Refusal {
 }
 
 fn describe_block(plan: Plan, name: Name) -> List<Text> fails Refusal {
-  var lines: List<Text> = [describe_figures(plan.block(name))]
+  var lines: List<Text> = [describe_figures(plan.ordinary_figures(name))]
   for index, total in shedding.totals(plan, name) {
     lines.push("sheds {plan.profiles[index]} {format(total)}")
   }

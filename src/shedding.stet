@@ -1,15 +1,19 @@
 // What each block sheds, and whether that's close enough to its target.
 import ./figures { Figures, allows, is_band }
 import ./meaning { load_of, override_of, place_of }
-import ./plan { Feeder, Plan }
+import ./plan { Feeder, Plan, max_feeders }
 import ./refusal { Breach }
 import ./values { Load, Megawatts, Name }
 
-// A band reaches up to twice the largest demand.
-pub type Total = Megawatts where -40_000_000_000 <= it <= 40_000_000_000
+// The largest Load either way, and so the largest demand. No block's total is larger than that.
+const max_load_kilowatts = 1_000_000_000
+const max_demand_kilowatts = max_feeders * max_load_kilowatts
+
+// A block's total, its low or its high. A high reaches up to twice the largest demand.
+pub type BlockPower = Megawatts where -40_000_000_000 <= it <= 40_000_000_000
 
 // What one block sheds under one profile, and the least and the most that it may shed there.
-pub data Standing { total: Total, low: Total, high: Total }
+pub data Standing { total: BlockPower, low: BlockPower, high: BlockPower }
 
 // ## The rule, as the spec gives it
 // These count in kilowatts, and share no code with the functions that they judge.
@@ -127,7 +131,7 @@ fn totals_by_block(plan: Plan) -> Map<Name, List<Megawatts>> {
   claim every block, sums in result {
     every profile in 0..sums.size {
       sums[profile].units == kilowatts_shed(plan, block, profile)
-        and sums[profile].units.abs() <= 20_000 * 1_000_000_000
+        and sums[profile].units.abs() <= max_demand_kilowatts
     }
   }
 
@@ -151,9 +155,9 @@ fn totals_by_block(plan: Plan) -> Map<Name, List<Megawatts>> {
       }
     }
 
-    // No total can overflow, since a load is at most a billion kilowatts.
+    // No total can overflow.
     invariant every _, sums in by_block {
-      every profile in 0..sums.size { sums[profile].units.abs() <= done * 1_000_000_000 }
+      every profile in 0..sums.size { sums[profile].units.abs() <= done * max_load_kilowatts }
     }
 
     feeder = plan.feeders.value_at(done)
@@ -168,7 +172,7 @@ pub fn demands(plan: Plan) -> List<Megawatts> {
   claim result.size == plan.profiles.size
   claim every profile in 0..result.size {
     result[profile].units == kilowatts_demanded(plan, profile)
-      and result[profile].units.abs() <= 20_000 * 1_000_000_000
+      and result[profile].units.abs() <= max_demand_kilowatts
   }
 
   var sums = List.filled(plan.profiles.size, Megawatts(0))
@@ -229,8 +233,8 @@ pub fn standings_by_block(plan: Plan) -> Map<Name, List<Standing>> {
 
 fn standings_of(sums: [Megawatts], figures: [Figures], demand: [Megawatts]) -> List<Standing> {
   require figures.size == sums.size and demand.size == sums.size
-  proved require every total in sums { total.units.abs() <= 20_000 * 1_000_000_000 }
-  proved require every total in demand { total.units.abs() <= 20_000 * 1_000_000_000 }
+  proved require every total in sums { total.units.abs() <= max_demand_kilowatts }
+  proved require every total in demand { total.units.abs() <= max_demand_kilowatts }
 
   List.filled_by(sums.size, profile => {
     (low, high) = figures[profile].band(demand[profile])

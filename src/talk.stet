@@ -7,7 +7,7 @@ import server/state_machine
 import ./engine { Engine }
 import ./pacing
 import ./protocol { BadLine, max_line_size }
-import ./queries { Query, Question }
+import ./queries { Query, Lookup }
 import ./refusal { Refusal }
 
 // Parsing a line takes up to this many bytes of memory for each byte in it.
@@ -78,7 +78,7 @@ fn respond(edit connection: listener.Connection, line: [u8]) -> Text {
 fn ask(edit connection: listener.Connection, query: Query) -> Text {
   var room = short_reply_size
   loop {
-    match state_machine.look_up(Engine, Question { query, room }) {
+    match state_machine.look_up(Engine, Lookup { query, room }) {
       :reply(text) => return text
       :needs_room(size) => {
         room = size + size / 4  // The map may grow meanwhile.
