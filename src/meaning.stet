@@ -116,7 +116,8 @@ spec fn needs_feeder(step: Edit, feeder: Name) -> Bool {
     :add_profile(_, loads) => loads.has(feeder)
     :set_load(name, _, _) => name == feeder
     :merge(merger) => merger.feeder == feeder or merger.into == feeder
-    else => may_relocate(step, feeder)
+    :move(name, _, _) | :protect(name) | :unprotect(name) | :remove_feeder(name) => name == feeder
+    else => false
   }
 }
 
@@ -234,46 +235,5 @@ pub spec fn is_stopped_by(was: Plan, edits: [Edit], reason: Refusal) -> Bool {
         and not can_make(draft, edits[at])
         and is_cause(draft, edits[at], reason)
     }
-  }
-}
-
-// ## What an edit names
-
-pub spec fn unprotects(step: Edit, feeder: Name) -> Bool {
-  step is :unprotect(name) and name == feeder
-}
-
-pub spec fn may_relocate(step: Edit, feeder: Name) -> Bool {
-  match step {
-    :move(name, _, _) | :protect(name) | :unprotect(name) | :remove_feeder(name) => name == feeder
-    :merge(merger) => merger.feeder == feeder
-    else => false
-  }
-}
-
-pub spec fn may_change_load(step: Edit, feeder: Name, profile: Name) -> Bool {
-  match step {
-    :add_feeder(name, _) | :remove_feeder(name) => name == feeder
-    :add_profile(name, _) | :remove_profile(name) => name == profile
-    :set_load(name, under, _) => name == feeder and under == profile
-    :merge(merger) => merger.feeder == feeder or merger.into == feeder
-    else => false
-  }
-}
-
-pub spec fn may_change_block(step: Edit, block: Name) -> Bool {
-  match step {
-    :set_block(name, _) | :remove_block(name) => name == block
-    else => false
-  }
-}
-
-pub spec fn may_change_override(step: Edit, block: Name, profile: Name) -> Bool {
-  match step {
-    :set_override(name, under, _) | :remove_override(name, under) =>
-      name == block and under == profile
-    :remove_block(name) => name == block
-    :remove_profile(name) => name == profile
-    else => false
   }
 }

@@ -1,10 +1,11 @@
 // A shedding plan, and the edits that planners can make to it.
+//
+// The claims of `Plan.after` and `Plan.apply` are the rule: the code does just what meaning.stet
+// says. Some of the longer edits below repeat those of `Plan.apply` for their own case, which only
+// splits up its proof. safeguards.stet has what follows for protection and overrides.
 import bytes { Bytes }
 import ./figures { Figures }
-import ./meaning {
-  can_make, is_cause, is_effect, is_stopped_by, leads_to, load_of, may_change_block,
-  may_change_load, may_change_override, may_relocate, override_of, place_of, unprotects,
-}
+import ./meaning { can_make, is_cause, is_effect, is_stopped_by, leads_to, override_of }
 import ./refusal { Refusal }
 import ./shedding { kilowatts_demanded }
 import ./values { Load, Name, Place }
@@ -134,78 +135,6 @@ pub fn Plan.after(self, edits: [Edit]) -> Plan fails Refusal {
   claim if succeeds { leads_to(self, edits, result) }
   claim if fails reason { is_stopped_by(self, edits, reason) }
 
-  // **Protection.** Whatever else the edits say, a protected feeder stays registered, protected and
-  // so out of every block, unless one of them unprotects that very feeder.
-  claim if succeeds {
-    every name, feeder in @feeders {
-      if feeder.place is :protected and not edits.any(step => unprotects(step, name)) {
-        place_of(result, name) == :protected
-      }
-    }
-  }
-
-  // No feeder changes its place as a side effect of an edit to something else.
-  claim if succeeds {
-    every name, feeder in @feeders {
-      if not edits.any(step => may_relocate(step, name)) { place_of(result, name) == feeder.place }
-    }
-  }
-
-  // Nor does a load, a target or a tolerance change that way.
-  claim if succeeds {
-    every feeder: Name {
-      every profile: Name {
-        if not edits.any(step => may_change_load(step, feeder, profile)) {
-          load_of(result, feeder, profile) == load_of(self, feeder, profile)
-        }
-      }
-    }
-  }
-
-  claim if succeeds {
-    every block: Name {
-      if not edits.any(step => may_change_block(step, block)) {
-        result.blocks.get(block) == @blocks.get(block)
-      }
-    }
-  }
-
-  // **Overrides.** A block's override under a profile stays as it was, or stays absent, unless an
-  // edit sets or removes that very one, or removes that block or that profile.
-  claim if succeeds {
-    every block: Name {
-      every profile: Name {
-        if not edits.any(step => may_change_override(step, block, profile)) {
-          override_of(result, block, profile) == override_of(self, block, profile)
-        }
-      }
-    }
-  }
-
-  // No PROTECT is lost. Only a later UNPROTECT of that very feeder undoes it.
-  claim if succeeds {
-    every at in 0..edits.size {
-      if edits[at] is :protect(name)
-          and (every later in at + 1..edits.size { not unprotects(edits[later], name) }) {
-        place_of(result, name) == :protected
-      }
-    }
-  }
-
-  // No MOVE is lost. The feeder ends up where it was sent, unless a later edit relocates it.
-  claim if succeeds {
-    every at in 0..edits.size {
-      if edits[at] is :move(name, _, to)
-          and (every later in at + 1..edits.size { not may_relocate(edits[later], name) }) {
-        if to is some(block) {
-          place_of(result, name) == :block(block)
-        } else {
-          place_of(result, name) == :spare
-        }
-      }
-    }
-  }
-
   var draft = copy self
   for at, step in edits {
     // The draft is what the edits so far have made.
@@ -224,49 +153,6 @@ fn Plan.apply(edit self, step: Edit) fails Refusal {
 
   // It does all that it says, and nothing else.
   claim if succeeds { is_effect(old self, step, self) }
-
-  claim every name, feeder in old @feeders {
-    if not may_relocate(step, name) or (feeder.place is :protected and not unprotects(step, name)) {
-      place_of(self, name) == feeder.place
-    }
-  }
-
-  // A block or a profile starts with no overrides, whatever had its name before.
-  claim if succeeds and step is :set_block(name, _) and not (old @blocks).has(name) {
-    every profile: Name { override_of(self, name, profile) is none }
-  }
-
-  claim if succeeds and step is :add_profile(name, _) {
-    every block: Name { override_of(self, block, name) is none }
-  }
-
-  // **Merges.** No load is lost or counted twice, so every profile's demand stays as it was.
-  claim if succeeds and step is :merge(_) {
-    every profile in 0..@profiles.size {
-      kilowatts_demanded(self, profile) == kilowatts_demanded(old self, profile)
-    }
-  }
-
-  // A merge leaves every third feeder, and every block's figures and overrides, as they were.
-  claim if succeeds and step is :merge(merger) {
-    (every other: Name {
-      if other != merger.feeder and other != merger.into {
-        @feeders.get(other) == (old @feeders).get(other)
-      }
-    })
-      and identical(@blocks, old @blocks)
-      and identical(@overrides, old @overrides)
-  }
-
-  // A feeder ends up where it was sent.
-  claim if succeeds and step is :protect(name) { place_of(self, name) == :protected }
-  claim if succeeds and step is :move(name, _, to) {
-    if to is some(block) {
-      place_of(self, name) == :block(block)
-    } else {
-      place_of(self, name) == :spare
-    }
-  }
 
   match step {
     :add_profile(name, load_by_feeder) => @add_profile(name, load_by_feeder)
@@ -361,9 +247,20 @@ fn Plan.merge(edit self, merger: Merger) fails Refusal {
     is_cause(old self, step, reason) and identical(self, old self)
   }
 
+  // The next two are rules in their own words, in case meaning.stet shares a mistake with the code.
+  // No load is lost or counted twice, so every profile's demand stays as it was.
   claim every profile in 0..@profiles.size {
     kilowatts_demanded(self, profile) == kilowatts_demanded(old self, profile)
   }
+
+  // A merge leaves every third feeder, and every block's figures and overrides, as they were.
+  claim (every other: Name {
+    if other != merger.feeder and other != merger.into {
+      @feeders.get(other) == (old @feeders).get(other)
+    }
+  })
+    and identical(@blocks, old @blocks)
+    and identical(@overrides, old @overrides)
 
   retired = @feeder(merger.feeder)
   kept = @feeder(merger.into)
