@@ -13,7 +13,7 @@ const proposals: List<List<Step>> = [
   [:move(:h, none, :a), :load(:h, :p, 3)],
   [:protect(:h), :load(:h, :q, 4)],
   [:unprotect(:i), :move(:i, none, :a)],
-  [:load(:g, :p, 3), :block(:b, 3, 2)],
+  [:load(:g, :p, 3), :block(:b, :units(3), :units(2))],
   [:load(:i, :q, 1), :merge(:i, :f)],
 ]
 

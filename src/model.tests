@@ -8,7 +8,7 @@ pub type ProfileName = p | q | r | s
 
 // These count in the model's `unit`, so totals often land just on or just past a limit.
 pub type Power = Int where -1 <= it <= 4
-pub type Band = Int where 0 <= it <= 6
+pub type UnitCount = Int where 0 <= it <= 6
 
 // Shares that land on whole kilowatts, just short of them and between them, and both extremes.
 pub table Portion | thousandths: Int {
@@ -21,7 +21,7 @@ pub table Portion | thousandths: Int {
   whole           | 100_000
 }
 
-pub type Figure = units(Band) | percent(Portion)
+pub type Figure = units(UnitCount) | percent(Portion)
 
 pub type Step =
   | profile(ProfileName, Power)
@@ -30,8 +30,7 @@ pub type Step =
   | profile_for(ProfileName, Set<FeederName>)
   | feeder_for(FeederName, Set<ProfileName>)
   | load(FeederName, ProfileName, Power)
-  | block(BlockName, target: Band, tolerance: Band)
-  | block_with(BlockName, target: Figure, tolerance: Figure)  // These may be shares.
+  | block(BlockName, target: Figure, tolerance: Figure)
   | override(BlockName, ProfileName, target: Figure, tolerance: Figure)
   | move(FeederName, from: BlockName?, to: BlockName?)
   | protect(FeederName)
@@ -62,8 +61,8 @@ pub const opening: List<Step> = [
   :feeder(:g, 1),
   :feeder(:h, 1),
   :feeder(:i, 0),
-  :block(:a, 2, 2),
-  :block(:b, 2, 1),
+  :block(:a, :units(2), :units(2)),
+  :block(:b, :units(2), :units(1)),
   :move(:f, none, :a),
   :move(:g, none, :b),
   :protect(:i),
@@ -119,8 +118,7 @@ fn Model.spell(self, step: Step) -> Text {
     :profile_for(name, feeders) => @spell_profile(name, 0, feeders.keys())
     :feeder_for(name, profiles) => @spell_feeder(name, 0, profiles.keys())
     :load(feeder, profile, power) => "LOAD {feeder.name} {profile.name} {@mw(power)}"
-    :block(name, target, tolerance) => "BLOCK {name.name} {@mw(target)} {@mw(tolerance)}"
-    :block_with(name, target, tolerance) =>
+    :block(name, target, tolerance) =>
       "BLOCK {name.name} {@spell_figure(target)} {@spell_figure(tolerance)}"
     :override(block, profile, target, tolerance) =>
       "OVERRIDE {block.name} {profile.name} {@spell_figure(target)} {@spell_figure(tolerance)}"
@@ -163,7 +161,7 @@ fn Model.objections(self, step: Step) -> List<Text> {
         profile => objection(not given.has(profile), "missing_load {name.name} {profile.name}")
       )
     :load(feeder, profile, _) => @need_feeder(feeder) + @need_profile(profile)
-    :block(_, _, _) | :block_with(_, _, _) => []
+    :block(_, _, _) => []
     :override(block, profile, _, _) => @need_block(block) + @need_profile(profile)
     :move(feeder, from, to) => {
       source: Text = if from is some(block) { "block {block.name}" } else { "spare" }
@@ -235,8 +233,7 @@ fn Model.make(edit self, step: Step) {
     :profile_for(name, _) => @make(:profile(name, 0))
     :feeder_for(name, _) => @make(:feeder(name, 0))
     :load(feeder, profile, power) => @loads[(feeder, profile)] = power
-    :block(name, target, tolerance) => @make(:block_with(name, :units(target), :units(tolerance)))
-    :block_with(name, target, tolerance) => {
+    :block(name, target, tolerance) => {
       feeders = copy (@blocks.get(name)?.feeders else Set<FeederName>())
       @blocks[name] = ModelBlock { target, tolerance, feeders }
     }

@@ -154,7 +154,7 @@ test "swaps, new loads and new targets at once never leave a block out of tolera
     [:move(:f, :a, :b), :move(:g, :b, :a)],
     [:move(:g, :b, none), :move(:h, none, :b)],
     [:load(:f, :p, 4)],
-    [:block(:b, 1, 0), :load(:g, :p, 1), :load(:g, :q, 1)],
+    [:block(:b, :units(1), :units(0)), :load(:g, :p, 1), :load(:g, :q, 1)],
   ])
 }
 

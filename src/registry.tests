@@ -127,7 +127,8 @@ test "every pair of moves gets the model's verdict" {
 // Random edits are mostly refused, so this makes sure that each kind follows each other kind.
 test "every pair of edits of any kinds gets the model's verdict" {
   (registry, plain) = both_opened(Scale.fraction.kilowatts)
-  var steps: List<Step> = [:block(:a, 3, 3), :block(:b, 0, 0), :remove_block(:a), :remove_block(:b)]
+  var steps: List<Step> = [:block(:a, :units(3), :units(3)), :block(:b, :units(0), :units(0))]
+  steps.append([:remove_block(:a), :remove_block(:b)])
   steps.append([:move(:f, :a, none), :move(:g, :b, :a), :move(:h, none, :a), :move(:i, none, :b)])
   for feeder in [FeederName.f, :h, :i] {
     steps.append([:feeder(feeder, 0), :protect(feeder), :unprotect(feeder), :remove_feeder(feeder)])
@@ -138,8 +139,8 @@ test "every pair of edits of any kinds gets the model's verdict" {
   }
 
   steps.append([
-    :block_with(:a, :percent(:quarter), :percent(:third)),
-    :block_with(:b, :percent(:third), :units(1)),
+    :block(:a, :percent(:quarter), :percent(:third)),
+    :block(:b, :percent(:third), :units(1)),
   ])
 
   steps.append([
@@ -169,8 +170,8 @@ test "every pair of figures gets the model's verdict, as demand falls below zero
     for tolerance in figures {
       var real = copy registry, modeled = copy plain
       propose_to_both(edit real, edit modeled, [
-        :block(:a, 0, 6),
-        :block_with(:b, target, tolerance),
+        :block(:a, :units(0), :units(6)),
+        :block(:b, target, tolerance),
       ])
       for step in slump { propose_to_both(edit real, edit modeled, [step]) }
     }
@@ -252,7 +253,7 @@ test "an override needs a registered block and profile, and only one that exists
 // Every pair has figures of its own, so that an override that strayed would show.
 test "overrides stay with their blocks and profiles as others come and go" {
   var (registry, plain) = both_opened(Scale.fraction.kilowatts)
-  var setup: List<Step> = [:move(:f, :a, none), :block(:a, 0, 1)]
+  var setup: List<Step> = [:move(:f, :a, none), :block(:a, :units(0), :units(1))]
   var changes = List<List<Step>>()
   for profile in [ProfileName.r, :p, :q] {
     setup.push(:override(:a, profile, :units(Int(profile)), :units(5)))
@@ -265,7 +266,11 @@ test "overrides stay with their blocks and profiles as others come and go" {
     ])
   }
 
-  changes.append([[:remove_block(:a)], [:block(:a, 0, 2)], [:remove_block(:a), :block(:a, 0, 3)]])
+  changes.append([
+    [:remove_block(:a)],
+    [:block(:a, :units(0), :units(2))],
+    [:remove_block(:a), :block(:a, :units(0), :units(3))],
+  ])
   propose_to_both(edit registry, edit plain, setup)
   expect registry.revision == 2
 
@@ -284,7 +289,7 @@ test "overrides stay with their blocks and profiles as others come and go" {
 test "every pair of merges gets the model's verdict, together or one at a time" {
   var (registry, plain) = both_opened(each(Scale.all).kilowatts)
   propose_to_both(edit registry, edit plain, [
-    :block_with(:a, :percent(:half), :percent(:half)),
+    :block(:a, :percent(:half), :percent(:half)),
     :override(:b, :q, :units(2), :units(2)),
     :load(:f, :q, 4),
     :load(:h, :q, 3),
