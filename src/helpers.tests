@@ -34,6 +34,8 @@ pub fn refusal_of(registry: Registry, line: Str) -> Text {
   reply
 }
 
+pub const two_feeders = "PROFILE winter; FEEDER mill winter=12.5; FEEDER farm winter=3"
+
 // Two blocks that each shed 20 MW, give or take 2, and two spare feeders.
 pub const grid = "PROFILE winter; PROFILE summer; BLOCK a 20 2; BLOCK b 20 2;"
   + "FEEDER mill winter=12 summer=10; FEEDER town winter=8 summer=10;"

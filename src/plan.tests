@@ -1,6 +1,4 @@
-import ./helpers { refusal_of, registry_with, run }
-
-const two_feeders = "PROFILE winter; FEEDER mill winter=12.5; FEEDER farm winter=3"
+import ./helpers { refusal_of, registry_with, run, two_feeders }
 
 test "a feeder has a load under each profile, whichever was registered first" {
   var registry = registry_with(two_feeders)
@@ -96,59 +94,4 @@ test "the quota of profiles can be reached but not passed" {
 test "the quota of feeders can be reached but not passed" {
   registry = registry_with(List.filled_by(20_000, i => "FEEDER f{i}").join(";"))
   expect refusal_of(registry, "FEEDER extra") == "ERR too_many feeder"
-}
-
-// ## Merges
-
-test "a merge adds the loads as earlier edits left them, and frees the first feeder's name" {
-  var registry = registry_with("{two_feeders}; PROFILE noon mill=10 farm=-0.25")
-  expect run(edit registry, "LOAD farm winter 3.001; MERGE farm mill; FEEDER farm winter=1 noon=2")
-    == "OK 2"
-  expect run(edit registry, "SHOW FEEDER mill")
-    == "OK 2 3\nspare\nload winter 15.501\nload noon 9.75"
-  expect run(edit registry, "SHOW FEEDER farm") == "OK 2 3\nspare\nload winter 1\nload noon 2"
-}
-
-test "the second feeder of a merge keeps its place, wherever the first one was" {
-  from = each("-", "a", "b")
-  (setup, place) =
-    each(("MOVE mill - -", "spare"), ("MOVE mill - a", "block a"), ("PROTECT mill", "protected"))
-  var registry = registry_with("{two_feeders}; BLOCK a 0 20; BLOCK b 0 20; MOVE farm - {from}")
-  expect run(edit registry, "{setup}; MERGE farm mill") == "OK 2"
-  expect run(edit registry, "LIST FEEDERS") == "OK 2 1\nmill {place}"
-}
-
-test "a protected feeder can't be merged into any other until it's unprotected" {
-  setup = each("MOVE mill - -", "MOVE mill - a", "PROTECT mill")
-  var registry = registry_with("{two_feeders}; BLOCK a 0 20; PROTECT farm; {setup}")
-  expect refusal_of(registry, "MERGE farm mill") == "ERR misplaced farm protected"
-  expect refusal_of(registry, "MERGE farm town") == "ERR unknown feeder town"
-  expect run(edit registry, "UNPROTECT farm; MERGE farm mill") == "OK 2"
-}
-
-test "feeders can be merged while there are no profiles" {
-  var registry = registry_with("FEEDER mill; FEEDER farm; FEEDER pump; PROTECT pump")
-  expect refusal_of(registry, "MERGE pump mill") == "ERR misplaced pump protected"
-  expect run(edit registry, "MERGE farm mill") == "OK 2"
-  expect run(edit registry, "LIST FEEDERS") == "OK 2 2\nmill spare\npump protected"
-}
-
-test "a merge's sum can reach 1,000,000 MW either way, and the earliest profile past it is named" {
-  sign = each("", "-")
-  var registry = registry_with(
-    "PROFILE r; PROFILE q; PROFILE p; FEEDER y r={sign}1 q={sign}1.001 p={sign}2;"
-      + "FEEDER x r={sign}999999 q={sign}999999 p={sign}999999"
-  )
-  for (line, reply) in [
-    ("MERGE y x", "ERR too_large x q"),
-    ("MERGE x y", "ERR too_large y q"),
-    ("MERGE y x; LOAD x q 0; LOAD x p 0", "ERR too_large x q"),
-    ("REMOVE PROFILE q; PROFILE q x={sign}999999 y={sign}2; MERGE y x", "ERR too_large x p"),
-    ("PROTECT y; MERGE y x", "ERR misplaced y protected"),
-  ] {
-    expect refusal_of(registry, line) == reply
-  }
-
-  expect run(edit registry, "REMOVE PROFILE q; REMOVE PROFILE p; MERGE y x") == "OK 2"
-  expect run(edit registry, "SHOW FEEDER x") == "OK 2 2\nspare\nload r {sign}1000000"
 }

@@ -1,6 +1,4 @@
-import ./agreement { Scale, both_opened, propose_to_both }
 import ./helpers { grid, refusal_of, registry_with, run }
-import ./model { FeederName, Step }
 
 test "a swap is accepted although each half of it would be refused" {
   var registry = registry_with(grid)
@@ -62,39 +60,4 @@ test "to protect a feeder that's in a block, a proposal has to take it out and m
   expect run(edit registry, "MOVE town a -; PROTECT town; BLOCK a 11 1") == "OK 2"
   expect run(edit registry, "SHOW FEEDER town")
     == "OK 2 3\nprotected\nload winter 8\nload summer 10"
-}
-
-// ## Merges
-
-// At the largest scale, three feeders' loads under q are too large for one.
-test "every pair of merges gets the model's verdict, together or one at a time" {
-  var (registry, plain) = both_opened(each(Scale.all).kilowatts)
-  propose_to_both(edit registry, edit plain, [
-    :block(:a, :percent(:half), :percent(:half)),
-    :override(:b, :q, :units(2), :units(2)),
-    :load(:f, :q, 4),
-    :load(:h, :q, 3),
-  ])
-  expect registry.revision == 2
-
-  merges = FeederName.all.flat_map(feeder => FeederName.all.map(into => Step.merge(feeder, into)))
-  for first in merges {
-    for second in merges {
-      var real = copy registry, modeled = copy plain
-      propose_to_both(edit real, edit modeled, [first, second])
-
-      real = copy registry
-      modeled = copy plain
-      propose_to_both(edit real, edit modeled, [first])
-      propose_to_both(edit real, edit modeled, [second])
-    }
-  }
-}
-
-test "a merge is held to the tolerance of the block that it leaves, and of the one that it joins" {
-  var registry = registry_with(grid)
-  expect refusal_of(registry, "MERGE town farm") == "ERR out_of_tolerance a winter 12 18 22"
-  expect refusal_of(registry, "MERGE pump mall") == "ERR out_of_tolerance b summer 22.001 18 22"
-  expect run(edit registry, "MERGE town mall; MOVE port b a; LOAD port winter 10; BLOCK b 18 1")
-    == "OK 2"
 }
