@@ -1,61 +1,12 @@
-// These tests run the real main on a simulated network, disk and clock.
+// Crashes, bad disks and stops, with the real main on a simulated network, disk and clock.
 import tasks
 import server/scenarios {
-  DiskFault, checkpoint, close, kill, power_loss, send_sigterm, set_disk_fault, start, start_build,
-  wait, write_bytes,
+  DiskFault, checkpoint, kill, power_loss, send_sigterm, set_disk_fault, start, start_build, wait,
 }
 import ./helpers { grid, registry_with, run }
 import ./scenes { send, with_server }
 
 with scenarios
-
-test "planners share one registry, which survives a power failure" {
-  with_server(() => {
-    expect send("ann", "PROFILE winter; PROFILE summer") == "OK 1"
-    expect send("bo", "PROFILE spring; PROFILE winter") == "ERR exists profile winter"
-
-    power_loss()
-    start([])
-    expect send("cy", "LIST PROFILES") == "OK 1 2\nwinter\nsummer"
-  })
-}
-
-test "each line gets its reply in order, and a blank one gets none" {
-  with_server(() => {
-    expect send("ann", "PROFILE a\r\n\n \nPROFILE b;\nLIST THINGS\nLIST PROFILES")
-      == "OK 1\nERR bad_edit 2\nERR bad_query\nOK 1 1\na"
-  })
-}
-
-test "a line that isn't a command closes the connection, and the lines after it aren't run" {
-  with_server(() => {
-    reply = write_bytes("stranger", "HELLO\nPROFILE a\n", 1s)
-    expect reply.bytes() == "ERR not_a_command\n"
-    expect reply.is_closed()
-    expect send("ann", "LIST PROFILES") == "OK 0 0"
-  })
-}
-
-test "a proposal that's cut off before the end of its line isn't run" {
-  with_server(() => {
-    expect write_bytes("ann", "PROFILE a; PROFILE b", 1s).bytes() == ""
-    close("ann")
-    expect send("bo", "LIST PROFILES") == "OK 0 0"
-  })
-}
-
-test "a shutdown doesn't wait for an idle planner" {
-  with_server(() => {
-    expect send("ann", "PROFILE a") == "OK 1"
-    since = checkpoint()
-    send_sigterm()
-    expect since.exit_codes() == [0]
-    elapsed_ms = checkpoint().at - since.at
-    expect elapsed_ms < 1000
-  })
-}
-
-// ## Crashes and bad disks
 
 const questions: List<Text> = ["LIST FEEDERS", "SHOW BLOCK a", "SHOW BLOCK b", "SHOW FEEDER farm"]
 
@@ -83,6 +34,19 @@ fn restart(ending: Ending) {
   }
 
   start([])
+}
+
+// ## Crashes and bad disks
+
+test "planners share one registry, which survives a power failure" {
+  with_server(() => {
+    expect send("ann", "PROFILE winter; PROFILE summer") == "OK 1"
+    expect send("bo", "PROFILE spring; PROFILE winter") == "ERR exists profile winter"
+
+    power_loss()
+    start([])
+    expect send("cy", "LIST PROFILES") == "OK 1 2\nwinter\nsummer"
+  })
 }
 
 test "however the server ends, it comes back with the last acknowledged map" {
@@ -172,6 +136,19 @@ test "on a full disk a proposal has no effect, and questions are still answered"
     set_disk_fault(:ok)
     wait(10s)
     expect send("writer", swap) == "OK 2"
+  })
+}
+
+// ## Stops
+
+test "a shutdown doesn't wait for an idle planner" {
+  with_server(() => {
+    expect send("ann", "PROFILE a") == "OK 1"
+    since = checkpoint()
+    send_sigterm()
+    expect since.exit_codes() == [0]
+    elapsed_ms = checkpoint().at - since.at
+    expect elapsed_ms < 1000
   })
 }
 

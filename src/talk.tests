@@ -1,9 +1,35 @@
-// Long replies, and when the server ends a connection and what it says then.
+// How lines are read and answered, and when the server ends a connection and what it says then.
 import tasks
-import server/scenarios { checkpoint, wait, write_bytes, write_bytes_until }
+import server/scenarios { checkpoint, close, wait, write_bytes, write_bytes_until }
 import ./scenes { send, with_server }
 
 with scenarios
+
+// ## Lines and replies
+
+test "each line gets its reply in order, and a blank one gets none" {
+  with_server(() => {
+    expect send("ann", "PROFILE a\r\n\n \nPROFILE b;\nLIST THINGS\nLIST PROFILES")
+      == "OK 1\nERR bad_edit 2\nERR bad_query\nOK 1 1\na"
+  })
+}
+
+test "a line that isn't a command closes the connection, and the lines after it aren't run" {
+  with_server(() => {
+    reply = write_bytes("stranger", "HELLO\nPROFILE a\n", 1s)
+    expect reply.bytes() == "ERR not_a_command\n"
+    expect reply.is_closed()
+    expect send("ann", "LIST PROFILES") == "OK 0 0"
+  })
+}
+
+test "a proposal that's cut off before the end of its line isn't run" {
+  with_server(() => {
+    expect write_bytes("ann", "PROFILE a; PROFILE b", 1s).bytes() == ""
+    close("ann")
+    expect send("bo", "LIST PROFILES") == "OK 0 0"
+  })
+}
 
 test "a long reply shows one whole map, even if the map grows while it's being asked for" {
   feeders = List.filled_by(340, index => "{"f".repeat(60)}{index.zero_pad(3)}")
@@ -21,6 +47,8 @@ test "a long reply shows one whole map, even if the map grows while it's being a
       or shown == "OK 2 341\ntarget 0 tolerance 0\n{lines.join("\n")}"
   })
 }
+
+// ## Slow and silent planners
 
 // Sends nothing, so it doesn't keep the connection alive.
 fn is_closed(connection: Str) -> Bool {
@@ -112,6 +140,8 @@ test "a planner who stops reading holds nobody up, and is dropped after a minute
     expect send("bo", "LIST PROFILES") == "OK 2 0"
   })
 }
+
+// ## Browsers
 
 // There's no sign-in, so this is all that stops a web page that a planner visits.
 test "what a browser posts to the port isn't run" {
