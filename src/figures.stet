@@ -35,7 +35,7 @@ pub FiguresV1 is Bytes
 
 pub fn Figures.has_share(self) -> Bool { @target is :share(_) or @tolerance is :share(_) }
 
-// ## The rule, as the ticket gives it
+// ## The rule, as README.md gives it
 // These count in hundred-thousandths of a kilowatt, in which every share is exact. They share no
 // code with the functions that they judge. `demand` and `total` are in kilowatts.
 

@@ -20,8 +20,14 @@ data Options is cli.Cli {
   data: cli.File,       // the folder that holds the registry
 }
 
-// The exit code is 2 for a bad option, 3 if the data is in use, 4 if it's damaged, and 1 for any
-// other failure, such as a stop that can't save.
+// The exit codes, which README.md lists too:
+//   0    It stopped, and saved its state.
+//   1    Any failure that isn't below, such as a port that's in use or a stop that can't save.
+//   2    A bad option, a log that another build left, or no data with DATA_THERE=1.
+//   3    Another process is using the data.
+//   4    The data is damaged.
+//   101  A panic, as when a snapshot's checksums are right but it breaks a rule.
+//   102  It ran out of memory.
 fn main() {
   system.private_file_modes()  // so that this machine's other users can't read what it saves
   options = cli.read<Options>("registry")

@@ -15,7 +15,7 @@ pub type BlockPower = Megawatts where -40_000_000_000 <= it <= 40_000_000_000
 // What one block sheds under one profile, and the least and the most that it may shed there.
 pub data Standing { total: BlockPower, low: BlockPower, high: BlockPower }
 
-// ## The rule, as the spec gives it
+// ## The rule, as SPEC.md and README.md give it
 // These count in kilowatts, and share no code with the functions that they judge.
 
 spec fn kilowatts_shed(plan: Plan, block: Name, profile: Int) -> Int {
