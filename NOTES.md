@@ -60,8 +60,6 @@
   `busy`. A planner who has closed their sending side gets that at once. Short ones never wait.
 - If dozens of planners send lines of megabytes at once under a memory limit, some of them have their
   connections reset, with no `busy`.
-- A connection whose first line looks like an HTTP request is closed with no reply, so that a web page
-  can't send edits. That includes `SHOW BLOCK HTTP/1.1`, unless a blank line comes before it.
 
 ### Saving
 - If a snapshot that proposals are waiting for can't be saved in 20 s, they go ahead without it, so a
